@@ -1,0 +1,35 @@
+# Notes
+
+## Open questions
+- **Does a short pause count toward a run's length?** The brief only says that it doesn't end the run. We count it, since that's safer for the compressor: a run lasts from its first start to its last end.
+- **What if the owner tightens a limit that bookings already rely on?** The change is refused, and names the first booking in the way. The owner cancels that, or has it moved, and tries again. What's already over is never judged again.
+- **Who may join?** Only people who are invited, since everyone who is in can read the whole book.
+- **Which clock?** The workshop's wall clock (Africa/Casablanca), whatever a device says. Our time zone data has no more clock changes for Morocco. If they return, bookings keep their wall times, and a run across the night of a change would be miscounted by an hour.
+- **Which language?** English, as the brief is. The workshop may well want Arabic or French.
+
+## Rules that always hold
+The air and the compressor:
+1. The tools booked at any moment never draw more air than the supply, even when two people book together.
+2. A pause shorter than the rest doesn't end a run, even across midnight. A pause of exactly the rest does.
+3. No run is longer than the limit.
+4. A tool is never booked twice at once, and nobody is booked on two tools at once.
+5. A booking that isn't over is for a tool that's in service, and counts the air that the tool draws.
+6. The past isn't rewritten. Time that has been worked stays in the book, and counts toward its run.
+
+Who may do what:
+
+7. A visitor sees nothing but the sign-in form.
+8. A preparator sees the whole book. They book only in their own name, and change only their own bookings.
+9. A foreman can also cancel or end anyone's booking, and invite or disable preparators. Only foremen and owners see email addresses.
+10. Only an owner sets the compressor's figures, the opening hours and the tools, or gives out roles.
+11. Someone whose booking is cancelled or ended by another person is told. Only they can see or dismiss that notice.
+
+## Other rules
+- Air is in whole litres a minute. The longest run is from 5 minutes to a day, and the rest from 1 minute to a day.
+- Bookings start and end on five-minute marks, within one day's opening hours, up to 90 days ahead. One may start at the mark that has just gone by.
+- A booking that has begun can't be cancelled or moved. It can be made longer or shorter, or finished at the next mark.
+- New opening hours leave existing bookings alone. They're 08:00 to 18:00 until the owner changes them.
+- A tool's new draw applies to its coming bookings, and is refused if they'd no longer fit, or while the tool is in use.
+- Taking a tool out of service cancels its coming bookings, and is refused while it's in use. Disabling a person cancels theirs.
+- No two tools have the same name.
+- A past day is drawn with the compressor's figures as they were at the end of that day.
