@@ -13,11 +13,11 @@ fn is_allowed(user_id: Str, role: Int = 0, make_edit: fn(edit State)) -> Bool {
 test "only staff can set someone else's name" {
   expect is_allowed("ann", current => current.names.put("ann", "Ann"))
   expect not is_allowed("bo", current => current.names.put("ann", "Ann"))
-  expect is_allowed("bo", Role.staff.rank(), current => current.names.put("ann", "Ann"))
+  expect is_allowed("bo", Role.foreman.rank(), current => current.names.put("ann", "Ann"))
 }
 
 test "only an owner can change the tools" {
   pen = Tool { name: "Pen", purpose: "", draw: 30 }
-  expect is_allowed("ann", Role.admin.rank(), current => current.tools.put("pen", pen))
-  expect not is_allowed("ann", Role.staff.rank(), current => current.tools.put("pen", pen))
+  expect is_allowed("ann", Role.owner.rank(), current => current.tools.put("pen", pen))
+  expect not is_allowed("ann", Role.foreman.rank(), current => current.tools.put("pen", pen))
 }

@@ -4,7 +4,7 @@ import ./main { play }
 
 test "only the owner adds a tool, and not under a name that's taken" with scenarios {
   play(() => {
-    (owner, amina) = (signed_in("admin"), joined("amina"))
+    (owner, amina) = (signed_in("owner"), joined("amina"))
     pen = ToolDetails { name: "Fine pen", purpose: "Spines", draw: 30 }
     expect amina.send(Server.tools.add(pen)) fails e and e.kind is :forbidden
     _ = owner.send(Server.tools.add(pen))

@@ -1,8 +1,8 @@
 // The workshop's equipment.
 import ../../src/tools
-import ./layout { Field, Layout }
+import ./layout { Field, Shell }
 
-view WorkshopScreen() at "/" in Layout {
+view WorkshopScreen() at "/" in Shell {
   live all_tools = await Server.tools.list()
 
   <h1>"Tools"</h1>
@@ -20,5 +20,4 @@ view WorkshopScreen() at "/" in Layout {
     <Field label="Air it draws" name="draw" inputmode="numeric"/>
     <button class="primary">"Add"</button>
   </form>
-  <button on.click={Server.sign_out("/")}>"Sign out"</button>
 }
