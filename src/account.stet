@@ -1,5 +1,5 @@
 // Joining, signing in, and a user's own account.
-import calls
+import calls { Edit }
 import server/backend { Password, Session, User }
 import ../share/joining { anyone_may_join }
 import ./access
@@ -8,10 +8,10 @@ import ./state { database, State }
 
 pub type UserName = state.UserName
 
-pub fn name_of(db: State, user_id: Str) -> Text { db.names.get(user_id) else "" }
+pub fn name_of(db: State, user_id: Str) -> UserName { db.names.get(user_id) else "Someone" }
 
 // Who is signed in, and what the page should offer them.
-pub data Viewer { name: Text, is_staff: Bool, is_owner: Bool }
+pub data Viewer { name: UserName, is_staff: Bool, is_owner: Bool }
 
 export query viewer(user: User, db: State) -> Viewer {
   Viewer {
@@ -21,7 +21,11 @@ export query viewer(user: User, db: State) -> Viewer {
   }
 }
 
-export mutation rename(user: User, edit db: State, name: UserName) { db.names.put(user.id, name) }
+export mutation rename(user: User, edit db: State, change: Edit<UserName>) -> UserName {
+  name = change.over(name_of(db, user.id))
+  db.names.put(user.id, name)
+  name
+}
 
 // The page calls this twice: the first call mails a code, and the second brings it. Without that, a
 // stranger could take someone's address, and be given their records by staff who go by it. The

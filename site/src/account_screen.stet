@@ -1,10 +1,12 @@
 // A user's own account.
+import editing { Draft }
 import widgets/toasts
 import ../../src/account
 import ./layout { Field, Shell }
 
 view AccountScreen() at "/account" in Shell {
   live viewer = await Server.account.viewer()
+  var name = Draft.of(@viewer.name)
 
   <title>"Your account"</title>
   <main class="flow narrow">
@@ -13,12 +15,14 @@ view AccountScreen() at "/account" in Shell {
     </header>
     <form
       class="card"
+      edits={edit @name}
+      key="name"
       on.submit={
         await Server.account.rename(form)
         toasts.show("Your name has been saved.", kind: :success)
       }
     >
-      <Field label="Your name" name="name" value={@viewer.name} required autocomplete="name"/>
+      <Field label="Your name" value={edit @name} required autocomplete="name"/>
       <button>"Save name"</button>
     </form>
     <PasswordForm/>
