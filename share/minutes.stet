@@ -1,0 +1,58 @@
+// The book's time, which is whole minutes on the workshop's wall clock.
+import time { Date }
+
+pub const day_length = 24 * 60
+
+// Bookings start and end on marks that are this many minutes apart.
+pub const mark = 5
+
+// A minute, counted from the start of 1970. The range has room for every Date.
+pub type Minute = Int where -5_000_000_000 <= it <= 5_000_000_000
+
+// Minutes since midnight. A day ends at 24:00.
+pub type ClockTime = Int
+  where 0 <= it <= day_length and it % mark == 0, "Choose a time on a five-minute mark."
+
+// A stretch of time that includes its start and not its end, so two can touch without overlapping.
+pub data Span { start: Minute, end: Minute } where start < end
+
+pub fn Span.length(self) -> Int { @end - @start }
+pub fn Span.has(self, minute: Int) -> Bool { @start <= minute < @end }
+pub fn Span.covers(self, other: Span) -> Bool { @start <= other.start and other.end <= @end }
+
+pub fn Span.overlaps(self, other: Span) -> Bool {
+  claim result == (max(@start, other.start) < min(@end, other.end))
+
+  @start < other.end and other.start < @end
+}
+
+pub fn midnight(day: Date) -> Minute { day.day_number() * day_length }
+
+pub fn whole_day(day: Date) -> Span {
+  Span { start: midnight(day), end: midnight(day) + day_length }
+}
+
+pub fn day_of(minute: Minute) -> Date { Date.from_day_number(minute.floor_div(day_length)) }
+
+// Gives the latest mark that isn't after `minute`.
+pub fn last_mark(minute: Minute) -> Minute { minute - minute.floor_mod(mark) }
+
+// Writes minutes since midnight as in "09:05".
+pub fn clock_text(since_midnight: Int) -> Text {
+  "{(since_midnight / 60).zero_pad(2)}:{(since_midnight % 60).zero_pad(2)}"
+}
+
+pub fn time_text(minute: Int) -> Text { clock_text(minute.floor_mod(day_length)) }
+
+// What ends at midnight ends at 24:00.
+pub fn end_text(minute: Minute) -> Text { clock_text((minute - 1).floor_mod(day_length) + 1) }
+
+pub fn Span.text(self) -> Text { "{time_text(@start)}–{end_text(@end)}" }
+
+pub fn length_text(length: Int) -> Text {
+  match (length / 60, length % 60) {
+    (0, left_over) => "{left_over} min"
+    (hours, 0) => "{hours} h"
+    (hours, left_over) => "{hours} h {left_over} min"
+  }
+}
