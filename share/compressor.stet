@@ -1,4 +1,10 @@
 // What the owner says about the compressor.
+import ./minutes { day_length, mark }
 
 // An amount of air, in litres a minute.
 pub type Flow = Int where 1 <= it <= 100_000, "Enter a whole number of litres, from 1 to 100,000."
+
+pub type RunLength = Int where mark <= it <= day_length, "Enter from 5 to 1,440 minutes."
+pub type RestLength = Int where 1 <= it <= day_length, "Enter from 1 to 1,440 minutes."
+
+pub data Compressor { supply: Flow, longest_run: RunLength, rest: RestLength }

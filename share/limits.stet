@@ -1,0 +1,58 @@
+// The compressor's two limits: the air that it supplies, and how long it can run.
+import ./air { air_in_use, peak, Peak, Stint }
+import ./compressor { Compressor }
+import ./minutes { Span }
+import ./runs { is_unbroken, runs }
+
+pub spec fn has_enough_air(stints: [Stint], compressor: Compressor, during: Span) -> Bool {
+  every minute in during.start..during.end { air_in_use(stints, minute) <= compressor.supply }
+}
+
+pub spec fn rests_in_time(stints: [Stint], compressor: Compressor, during: Span) -> Bool {
+  every span: Span {
+    if span.overlaps(during) and is_unbroken(stints, compressor.rest, span) {
+      span.end - span.start <= compressor.longest_run
+    }
+  }
+}
+
+pub spec fn is_within_limits(stints: [Stint], compressor: Compressor, during: Span) -> Bool {
+  has_enough_air(stints, compressor, during) and rests_in_time(stints, compressor, during)
+}
+
+pub type Strain = short_of_air(Peak) | run_too_long(Span)
+
+// Says how `stints` would ask too much of the compressor at some time in `during`, if they would.
+pub fn strain(stints: [Stint], compressor: Compressor, during: Span) -> Strain? {
+  claim (result is none) == is_within_limits(stints, compressor, during)
+
+  highest = peak(stints, during)
+  if highest.draw > compressor.supply { return :short_of_air(highest) }
+  too_long = runs(stints, compressor.rest)
+    .first_where(run => run.overlaps(during) and run.length() > compressor.longest_run)
+  :run_too_long(try too_long)
+}
+
+// A new stint is only tested for its own time. This shows that it can't do harm at any other.
+pub proof fn adding_keeps_limits(
+  stints: [Stint],
+  added: Stint,
+  compressor: Compressor,
+  period: Span,
+) {
+  require is_within_limits(stints, compressor, period)
+  require is_within_limits(stints + [added], compressor, added.span)
+  claim is_within_limits(stints + [added], compressor, period)
+}
+
+// Nothing is tested when a stint is taken out. This shows that nothing needs to be.
+pub proof fn removing_keeps_limits(
+  earlier: [Stint],
+  removed: Stint,
+  later: [Stint],
+  compressor: Compressor,
+  period: Span,
+) {
+  require is_within_limits(earlier + [removed] + later, compressor, period)
+  claim is_within_limits(earlier + later, compressor, period)
+}
