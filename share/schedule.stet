@@ -1,0 +1,105 @@
+// Decides whether a booking can be made. The server asks before it saves, and the page asks as
+// someone chooses, so both give the same answer in the same words.
+import ./air { Stint }
+import ./compressor { Compressor }
+import ./limits { is_within_limits, strain, Strain }
+import ./minutes {
+  clock_text, ClockTime, day_length, last_mark, length_text, Minute, Span, time_text,
+}
+
+pub const days_ahead = 90
+
+pub data Hours { opens: ClockTime, closes: ClockTime }
+  where opens < closes, "The workshop has to close later than it opens."
+
+pub fn Hours.text(self) -> Text { "{clock_text(@opens)}–{clock_text(@closes)}" }
+
+fn Hours.cover(self, span: Span) -> Bool {
+  from = span.start.floor_mod(day_length)
+  @opens <= from and from + span.length() <= @closes
+}
+
+// A part of the book. It has to have every stint that's near enough to matter to what's asked.
+pub data Schedule { compressor: Compressor, hours: Hours, now: Minute, stints: List<Stint> }
+
+pub type Refusal =
+  | has_passed
+  | has_begun
+  | too_far_ahead
+  | closed
+  | tool_taken(Span)
+  | already_working(Span)
+  | strained(Strain)
+
+// Says why `wanted` can't be booked, if it can't. For a change, `replacing` is the stint as it is.
+pub fn Schedule.refusal(self, wanted: Stint, replacing: Stint? = none) -> Refusal? {
+  if @timing_refusal(wanted, replacing) is some(refusal) { return refusal }
+  clash(@without(replacing), wanted, @compressor)
+}
+
+// No two stints are equal, since they would need the same tool at once.
+pub fn Schedule.without(self, left_out: Stint?) -> List<Stint> {
+  @stints.filter(stint => some(stint) != left_out)
+}
+
+fn Schedule.timing_refusal(self, wanted: Stint, replacing: Stint?) -> Refusal? {
+  span = wanted.span
+  if span.end <= @now { return :has_passed }
+  if replacing is some(begun) and begun.span.start <= @now {
+    if begun.span.end <= @now { return :has_passed }
+    if span.start != begun.span.start or wanted.tool_id != begun.tool_id { return :has_begun }
+  } else if span.start < last_mark(@now) {
+    return :has_passed
+  }
+
+  if span.start.floor_div(day_length) - @now.floor_div(day_length) > days_ahead {
+    return :too_far_ahead
+  }
+
+  // Someone keeps the time that they have, even if the hours have changed since they booked it.
+  is_held = replacing is some(held) and held.span.covers(span)
+  if is_held or @hours.cover(span) { none } else { :closed }
+}
+
+// Says what `wanted` would run into among the other stints, if anything.
+pub fn clash(others: [Stint], wanted: Stint, compressor: Compressor) -> Refusal? {
+  spec is_free = every other in others {
+    if other.span.overlaps(wanted.span) {
+      other.tool_id != wanted.tool_id and other.preparator_id != wanted.preparator_id
+    }
+  }
+
+  claim (result is none)
+    == (is_free and is_within_limits(others + [wanted], compressor, wanted.span))
+
+  if double_booking(others, wanted) is some(refusal) { return refusal }
+  :strained(try strain(others + [wanted], compressor, wanted.span))
+}
+
+pub fn double_booking(others: [Stint], wanted: Stint) -> Refusal? {
+  for other in others {
+    if not other.span.overlaps(wanted.span) { continue }
+    if other.preparator_id == wanted.preparator_id { return :already_working(other.span) }
+    if other.tool_id == wanted.tool_id { return :tool_taken(other.span) }
+  }
+
+  none
+}
+
+pub fn Schedule.explain(self, refusal: Refusal) -> Text {
+  Compressor { supply, longest_run, rest } = @compressor
+  match refusal {
+    :has_passed => "That time has passed. It's {time_text(@now)} at the workshop."
+    :has_begun => "This booking has begun, so its tool and its start can't be changed."
+    :too_far_ahead => "The book only goes {days_ahead} days ahead."
+    :closed => "The workshop is only open {@hours.text()}."
+    :tool_taken(span) => "Someone else has that tool {span.text()}."
+    :already_working(span) => "You already have a booking {span.text()}."
+    :strained(:short_of_air(peak)) =>
+      "There isn't enough air. At {time_text(peak.at)} the tools would draw {peak.draw} L/min, "
+        + "and the supply is {supply}."
+    :strained(:run_too_long(run)) =>
+      "The compressor would run {run.text()} without its {length_text(rest)} rest. "
+        + "That's {length_text(run.length())}, and its limit is {length_text(longest_run)}."
+  }
+}
