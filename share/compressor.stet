@@ -1,4 +1,5 @@
 // What the owner says about the compressor.
+import json { Json }
 import ./minutes { day_length, mark }
 
 // An amount of air, in litres a minute.
@@ -8,3 +9,6 @@ pub type RunLength = Int where mark <= it <= day_length, "Enter from 5 to 1,440 
 pub type RestLength = Int where 1 <= it <= day_length, "Enter from 1 to 1,440 minutes."
 
 pub data Compressor { supply: Flow, longest_run: RunLength, rest: RestLength }
+
+// Everyone may see all of these figures, so the saved value is sent as it is.
+pub Compressor is Json

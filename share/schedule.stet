@@ -1,5 +1,6 @@
 // Decides whether a booking can be made. The server asks before it saves, and the page asks as
 // someone chooses, so both give the same answer in the same words.
+import json { Json }
 import ./air { Stint }
 import ./compressor { Compressor }
 import ./limits { is_within_limits, strain, Strain }
@@ -11,6 +12,8 @@ pub const days_ahead = 90
 
 pub data Hours { opens: ClockTime, closes: ClockTime }
   where opens < closes, "The workshop has to close later than it opens."
+
+pub Hours is Json
 
 pub fn Hours.text(self) -> Text { "{clock_text(@opens)}–{clock_text(@closes)}" }
 

@@ -19,3 +19,5 @@
 .sign-in-again > .row { order: -1 }
 .sign-in-again::backdrop { background: var(--background) }
 fieldset[name=code] { display: contents }
+
+.side-by-side { display: grid; grid-auto-flow: column; grid-auto-columns: 1fr; gap: 0.75rem }

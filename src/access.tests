@@ -13,6 +13,7 @@ test "each route keeps users apart" with scenarios {
     :shared("/_calls/account/join"),
     :shared("/_calls/reset/*"),
     :shared("/_calls/tools/list"),
+    :shared("/_calls/workshop/setup"),
   ])
 }
 
@@ -47,7 +48,11 @@ fn set_up_users(name: Str) -> Customer {
   Customer {
     people: [user],
     staff: [copy owner, copy clerk],  // They may see every user's data.
-    staff_only: ["/_calls/people/*", "/_calls/tools/* except /_calls/tools/list"],
+    staff_only: [
+      "/_calls/people/*",
+      "/_calls/tools/* except /_calls/tools/list",
+      "/_calls/workshop/* except /_calls/workshop/setup",
+    ],
     refused: [(signed_out, "/_calls/account/viewer"), (clerk, only_for_owners)],
     leavers: [(leaver, owner.new_call(Server.people.set_disabled(leaver_id, true)))],
   }

@@ -3,7 +3,8 @@
 import server/members
 import server/saved_state
 import server/store
-import ../share/compressor { Flow }
+import ../share/compressor { Compressor, Flow }
+import ../share/schedule { Hours }
 import ./roles { Role }
 
 // A form shows the message that follows each `where`.
@@ -21,6 +22,8 @@ pub data Tool { name: ToolName, purpose: Remark, draw: Flow }
 pub type State {
   // By user id. Show these to others, and not email addresses.
   pub names: store.Table<Text, UserName> = store.Table(),
+  pub compressor: Compressor? = none,  // none until the owner enters it
+  pub hours: Hours = Hours { opens: 8 * 60, closes: 18 * 60 },
   pub tools: store.Table<Text, Tool> = store.Table(),  // by id
 }
 
@@ -48,7 +51,7 @@ pub State is saved_state.Stored {
   // nothing is saved. state.tests breaks each one on purpose.
   fn rules(before: State, after: State, edit tx: saved_state.Tx) {
     // A new table won't compile until it's listed here. Give it a rule, or write `name: _`.
-    State { names, tools } = after
+    State { names, compressor, hours, tools } = after
 
     only_own_name = names.all_changes(before.names, (member_id, _, _) => member_id == tx.user_id)
     tx.guard_rule(
@@ -57,7 +60,11 @@ pub State is saved_state.Stored {
     )
 
     is_owner = tx.role >= Role.owner.rank()
-    same_tools = tools.all_changes(before.tools, (_, _, _) => false)
-    tx.guard_rule("only an owner can change the tools", is_owner or same_tools)
+    is_same_workshop = compressor == before.compressor
+      and hours == before.hours
+      and tools.all_changes(before.tools, (_, _, _) => false)
+    kept_workshop =
+      tx.keeps_rule("only an owner can change the workshop", is_owner or is_same_workshop)
+    proved require kept_workshop
   }
 }

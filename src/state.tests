@@ -1,5 +1,6 @@
 // These tests break each rule in `State.rules` on purpose. The mutations never do, so nothing else
 // would notice if a rule were weakened or removed.
+import ../share/limits { usual }
 
 // Returns whether the rules let `user_id` make this edit.
 fn is_allowed(user_id: Str, role: Int = 0, make_edit: fn(edit State)) -> Bool {
@@ -16,8 +17,12 @@ test "only staff can set someone else's name" {
   expect is_allowed("bo", Role.foreman.rank(), current => current.names.put("ann", "Ann"))
 }
 
-test "only an owner can change the tools" {
+test "only an owner can change the workshop" {
+  role = each(Role.owner, Role.foreman)
   pen = Tool { name: "Pen", purpose: "", draw: 30 }
-  expect is_allowed("ann", Role.owner.rank(), current => current.tools.put("pen", pen))
-  expect not is_allowed("ann", Role.foreman.rank(), current => current.tools.put("pen", pen))
+  expect is_allowed("ann", role.rank(), current => current.tools.put("pen", pen))
+    == (role is :owner)
+  expect is_allowed("ann", role.rank(), current => { current.compressor = usual })
+    == (role is :owner)
+  expect is_allowed("ann", role.rank(), current => { current.hours.opens = 0 }) == (role is :owner)
 }
