@@ -1,9 +1,13 @@
 // Adds up the air that's being drawn.
+import json { Json }
 import ./compressor { Flow }
 import ./minutes { Minute, Span }
 
 // One person at work with one tool. It's all that the rules need to know about a booking.
 pub data Stint { preparator_id: Text, tool_id: Text, span: Span, draw: Flow }
+
+// The whole workshop may see a stint, so the saved value is sent as it is.
+pub Stint is Json
 
 // What the claims mean by the air that's in use.
 pub spec fn air_in_use(stints: [Stint], minute: Int) -> Int {

@@ -26,6 +26,11 @@ pub fn Span.overlaps(self, other: Span) -> Bool {
   @start < other.end and other.start < @end
 }
 
+// Gives what's left of this span at `now`, or none if it's over.
+pub fn Span.left_at(self, now: Minute) -> Span? {
+  if @end <= now { none } else { Span { start: max(@start, now), end: @end } }
+}
+
 pub fn midnight(day: Date) -> Minute { day.day_number() * day_length }
 
 pub fn whole_day(day: Date) -> Span {

@@ -37,7 +37,7 @@ pub type Refusal =
 // Says why `wanted` can't be booked, if it can't. For a change, `replacing` is the stint as it is.
 pub fn Schedule.refusal(self, wanted: Stint, replacing: Stint? = none) -> Refusal? {
   if @timing_refusal(wanted, replacing) is some(refusal) { return refusal }
-  clash(@without(replacing), wanted, @compressor)
+  clash(@without(replacing), wanted, @compressor, @now)
 }
 
 // No two stints are equal, since they would need the same tool at once.
@@ -64,19 +64,21 @@ fn Schedule.timing_refusal(self, wanted: Stint, replacing: Stint?) -> Refusal? {
   if is_held or @hours.cover(span) { none } else { :closed }
 }
 
-// Says what `wanted` would run into among the other stints, if anything.
-pub fn clash(others: [Stint], wanted: Stint, compressor: Compressor) -> Refusal? {
+// Says what `wanted` would run into among the other stints, if anything. Minutes that have gone by
+// aren't tested, since the owner may have lowered the supply since then.
+fn clash(others: [Stint], wanted: Stint, compressor: Compressor, now: Minute) -> Refusal? {
+  require now < wanted.span.end
   spec is_free = every other in others {
     if other.span.overlaps(wanted.span) {
       other.tool_id != wanted.tool_id and other.preparator_id != wanted.preparator_id
     }
   }
 
-  claim (result is none)
-    == (is_free and is_within_limits(others + [wanted], compressor, wanted.span))
+  spec to_come = Span { start: max(wanted.span.start, now), end: wanted.span.end }
+  claim (result is none) == (is_free and is_within_limits(others + [wanted], compressor, to_come))
 
   if double_booking(others, wanted) is some(refusal) { return refusal }
-  :strained(try strain(others + [wanted], compressor, wanted.span))
+  :strained(try strain(others + [wanted], compressor, try wanted.span.left_at(now)))
 }
 
 pub fn double_booking(others: [Stint], wanted: Stint) -> Refusal? {

@@ -1,9 +1,14 @@
+import calls { Edit }
 import server/access_test { Customer }
 import server/scenarios { anonymous }
 import server/two_worlds
+import ../share/limits { usual }
+import ../share/minutes { tuesday }
 import ./account { joined, signed_in }
+import ./fixtures { add_tool, make_booking }
 import ./main { play }
 import ./people { invited }
+import ./workshop
 
 // This fails if a user can see or change what's another's, or use what's only for staff. It finds
 // each export by itself. What the whole workshop shares is listed here.
@@ -12,8 +17,10 @@ test "each route keeps users apart" with scenarios {
   access_test.run(play, set_up_users, [
     :shared("/_calls/account/join"),
     :shared("/_calls/reset/*"),
+    :shared("/_calls/sheets/of_day"),
     :shared("/_calls/tools/list"),
     :shared("/_calls/workshop/setup"),
+    :shared_input("/_calls/bookings/reserve", "tool_id"),
   ])
 }
 
@@ -43,17 +50,22 @@ const only_for_owners = """
 fn set_up_users(name: Str) -> Customer {
   (user, signed_out, owner) = (joined(name), joined("old-{name}"), signed_in("owner"))
   expect signed_out.post("/_calls/sign_out", "").status() == 204
-  ((clerk, _), (leaver, leaver_id)) =
-    (invited("clerk-{name}", :foreman), invited("left-{name}", :foreman))
+  ((foreman, _), (leaver, leaver_id)) =
+    (invited("foreman-{name}", :foreman), invited("left-{name}", :foreman))
+  saved = owner.send(Server.workshop.setup()).compressor
+  _ = owner.send(Server.workshop.set_compressor(Edit.of(saved, usual)))
+  tool = add_tool(owner, "Pen {name.size}", 30)
+  make_booking(user, tool, "10:00", "11:00", tuesday)
+  make_booking(leaver, tool, "14:00", "15:00", tuesday)
   Customer {
     people: [user],
-    staff: [copy owner, copy clerk],  // They may see every user's data.
+    staff: [copy owner, copy foreman],  // They may see every user's data.
     staff_only: [
       "/_calls/people/*",
       "/_calls/tools/* except /_calls/tools/list",
       "/_calls/workshop/* except /_calls/workshop/setup",
     ],
-    refused: [(signed_out, "/_calls/account/viewer"), (clerk, only_for_owners)],
+    refused: [(signed_out, "/_calls/account/viewer"), (foreman, only_for_owners)],
     leavers: [(leaver, owner.new_call(Server.people.set_disabled(leaver_id, true)))],
   }
 }

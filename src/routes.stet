@@ -3,8 +3,10 @@ import server/backend
 import server/http
 import ./account
 import ./account_mail
+import ./bookings
 import ./people
 import ./reset
+import ./sheets
 import ./state { database }
 import ./tools
 import ./workshop
@@ -19,8 +21,10 @@ pub fn config() -> http.Config {
 // A file's add_routes serves its queries and mutations.
 pub fn add(edit router: backend.Router) {
   account.add_routes(edit router)
+  bookings.add_routes(edit router)
   people.add_routes(edit router)
   reset.add_routes(edit router)
+  sheets.add_routes(edit router)
   tools.add_routes(edit router)
   workshop.add_routes(edit router)
   backend.add_sign_out(edit router, database)

@@ -3,9 +3,14 @@
 import server/members
 import server/saved_state
 import server/store
+import ../share/air { Stint }
 import ../share/compressor { Compressor, Flow }
+import ../share/minutes { day_length, Minute }
+import ../share/plan { Remark }
 import ../share/schedule { Hours }
+import ./booking_rules
 import ./roles { Role }
+import ./wall_clock
 
 // A form shows the message that follows each `where`.
 pub type UserName = Text
@@ -14,10 +19,16 @@ pub type UserName = Text
 pub type ToolName = Text
   where not it.is_blank() and it.char_count() <= 40, "Enter a name of up to 40 characters."
 
-pub type Remark = Text where it.char_count() <= 80, "Keep this to 80 characters."
-
 // One physical tool. A workshop with two of a kind lists each under its own name.
 pub data Tool { name: ToolName, purpose: Remark, draw: Flow }
+
+pub data Booking { stint: Stint, specimen: Remark } where stint.span.length() <= day_length
+
+pub data BookingIndexes { end: store.Index<Minute> }
+
+pub BookingIndexes is store.Indexes<Text, Booking> {
+  fn add_keys(edit self, _id: Text, booking: Booking) { @end.add(booking.stint.span.end) }
+}
 
 pub type State {
   // By user id. Show these to others, and not email addresses.
@@ -25,6 +36,7 @@ pub type State {
   pub compressor: Compressor? = none,  // none until the owner enters it
   pub hours: Hours = Hours { opens: 8 * 60, closes: 18 * 60 },
   pub tools: store.Table<Text, Tool> = store.Table(),  // by id
+  pub bookings: store.Table<Text, Booking, store.InMemory, BookingIndexes> = store.Table(),
 }
 
 pub State is store.Tables
@@ -51,7 +63,7 @@ pub State is saved_state.Stored {
   // nothing is saved. state.tests breaks each one on purpose.
   fn rules(before: State, after: State, edit tx: saved_state.Tx) {
     // A new table won't compile until it's listed here. Give it a rule, or write `name: _`.
-    State { names, compressor, hours, tools } = after
+    State { names, compressor, hours, tools, bookings } = after
 
     only_own_name = names.all_changes(before.names, (member_id, _, _) => member_id == tx.user_id)
     tx.guard_rule(
@@ -66,5 +78,24 @@ pub State is saved_state.Stored {
     kept_workshop =
       tx.keeps_rule("only an owner can change the workshop", is_owner or is_same_workshop)
     proved require kept_workshop
+
+    in_own_name = bookings.all_new_values(
+      before.bookings,
+      booking => booking.stint.preparator_id,
+      id => id == tx.user_id,
+    )
+    kept_names = tx.keeps_rule("nobody books in someone else's name", in_own_name)
+    proved require kept_names
+
+    now = wall_clock.minute_at(tx.now)
+    tx.guard_rule(
+      "there's always enough air, and no run is too long",
+      booking_rules.keeps_within_limits(before, after, now),
+    )
+    tx.guard_rule(
+      "no tool or person is booked twice",
+      booking_rules.books_nothing_twice(before, after),
+    )
+    tx.guard_rule("the past isn't rewritten", booking_rules.keeps_the_past(before, after, now))
   }
 }

@@ -1,28 +1,94 @@
 // These tests break each rule in `State.rules` on purpose. The mutations never do, so nothing else
 // would notice if a rule were weakened or removed.
 import ../share/limits { usual }
+import ../share/minutes { between, monday }
 
-// Returns whether the rules let `user_id` make this edit.
-fn is_allowed(user_id: Str, role: Int = 0, make_edit: fn(edit State)) -> Bool {
-  before = State {}
-  var after = copy before, tx = saved_state.fake_tx(user_id, Moment.epoch(), role)
+const limits_rule = "there's always enough air, and no run is too long"
+const past_rule = "the past isn't rewritten"
+
+// Each tool's id is its draw.
+fn booking(person: Str, draw: Flow, from: Str, until: Str) -> Booking {
+  stint = Stint { preparator_id: person, tool_id: "{draw}", span: between(from, until), draw }
+  Booking { stint, specimen: "" }
+}
+
+// It's 10:00, and Ann has a booking that's over, one that's under way and one that's to come.
+fn sample() -> State {
+  var db = State { compressor: usual }
+  for draw in [30, 50, 70] {
+    db.tools.put("{draw}", Tool { name: "Tool {draw}", purpose: "", draw })
+  }
+
+  db.bookings.put("over", booking("ann", 70, "08:00", "09:00"))
+  db.bookings.put("begun", booking("ann", 30, "09:30", "10:30"))
+  db.bookings.put("coming", booking("ann", 50, "14:00", "15:30"))
+  db
+}
+
+// Gives the name of the rule that this edit of the sample would break, or "ok".
+fn verdict(user_id: Str, role: Role = :preparator, make_edit: fn(edit State)) -> Text {
+  before = sample()
+  var after = copy before
+  var tx = saved_state.fake_tx(user_id, monday.start_of_day() + 10h, role.rank())
   make_edit(edit after)
   saved_state.run_rules(before, after, edit tx)
-  tx.broken_rule is none  // It's an Error, whose text() is the rule's message, or else its name.
+  Text(tx.broken_rule?.text() else "ok")
+}
+
+fn verdict_on_saving(id: Str, saved: Booking) -> Text {
+  verdict(saved.stint.preparator_id, db => db.bookings.put(id, saved))
 }
 
 test "only staff can set someone else's name" {
-  expect is_allowed("ann", current => current.names.put("ann", "Ann"))
-  expect not is_allowed("bo", current => current.names.put("ann", "Ann"))
-  expect is_allowed("bo", Role.foreman.rank(), current => current.names.put("ann", "Ann"))
+  expect verdict("ann", db => db.names.put("ann", "Ann")) == "ok"
+  expect verdict("bo", db => db.names.put("ann", "Ann")) == "only staff can set someone else's name"
+  expect verdict("bo", :foreman, db => db.names.put("ann", "Ann")) == "ok"
 }
 
 test "only an owner can change the workshop" {
   role = each(Role.owner, Role.foreman)
+  expected = if role is :owner { "ok" } else { "only an owner can change the workshop" }
   pen = Tool { name: "Pen", purpose: "", draw: 30 }
-  expect is_allowed("ann", role.rank(), current => current.tools.put("pen", pen))
-    == (role is :owner)
-  expect is_allowed("ann", role.rank(), current => { current.compressor = usual })
-    == (role is :owner)
-  expect is_allowed("ann", role.rank(), current => { current.hours.opens = 0 }) == (role is :owner)
+  expect verdict("ann", role, db => db.tools.put("pen", pen)) == expected
+  expect verdict("ann", role, db => { db.compressor = Compressor { ..usual, supply: 200 } })
+    == expected
+  expect verdict("ann", role, db => { db.hours.opens = 0 }) == expected
+}
+
+test "nobody books in someone else's name" {
+  expect verdict("bo", :owner, db => db.bookings.put("new", booking("ann", 30, "12:00", "13:00")))
+    == "nobody books in someone else's name"
+}
+
+test "no booking can overdraw the air or make a run too long" {
+  expect verdict_on_saving("new", booking("bo", 30, "15:00", "16:00")) == "ok"
+  expect verdict_on_saving("new", booking("bo", 70, "15:00", "16:00")) == limits_rule
+  expect verdict_on_saving("new", booking("bo", 30, "15:55", "16:05")) == limits_rule
+  expect verdict_on_saving("begun", booking("ann", 30, "09:30", "11:35")) == limits_rule
+}
+
+test "nor can new figures, though what's over isn't judged by them" {
+  tighter = each(
+    some(Compressor { ..usual, supply: 49 }),
+    some(Compressor { ..usual, longest_run: 89 }),
+    some(Compressor { ..usual, rest: 31 }),
+    none,
+  )
+  expect verdict("bo", :owner, db => { db.compressor = tighter }) == limits_rule
+  expect verdict("bo", :owner, db => { db.compressor = Compressor { ..usual, supply: 50 } }) == "ok"
+}
+
+test "no tool or person is booked twice" {
+  twice = each(booking("bo", 50, "15:00", "15:30"), booking("ann", 30, "15:00", "15:30"))
+  expect verdict_on_saving("new", twice) == "no tool or person is booked twice"
+}
+
+test "the past isn't rewritten" {
+  expect verdict_on_saving("begun", booking("ann", 30, "09:30", "10:05")) == "ok"
+  expect verdict_on_saving("begun", booking("ann", 30, "09:30", "10:00")) == past_rule
+  expect verdict_on_saving("begun", booking("ann", 30, "10:00", "10:30")) == past_rule
+  expect verdict_on_saving("begun", booking("ann", 50, "09:30", "10:30")) == past_rule
+  expect verdict_on_saving("over", booking("ann", 70, "08:00", "08:30")) == past_rule
+  expect verdict_on_saving(each("new", "coming"), booking("ann", 50, "06:00", "07:00")) == past_rule
+  expect verdict("ann", db => db.bookings.remove(each("over", "begun"))) == past_rule
 }

@@ -3,8 +3,9 @@ import calls
 import unicode
 import server/backend { Tx, User }
 import ../share/compressor { Flow }
+import ../share/plan { Remark }
 import ./access
-import ./state { Remark, State, ToolName }
+import ./state { State, ToolName }
 
 pub data ToolDetails { name: ToolName, purpose: Remark, draw: Flow }
 pub data Tool { key id: Text, details: ToolDetails }
@@ -14,9 +15,9 @@ fn shown(id: Str, saved: state.Tool) -> Tool {
 }
 
 // Gives the tools in the order that they were added.
-export query list(_user: User, db: State) -> List<Tool> {
-  db.tools.all().map(row => shown(row.key(), row.value()))
-}
+pub fn all(db: State) -> List<Tool> { db.tools.all().map(row => shown(row.key(), row.value())) }
+
+export query list(_user: User, db: State) -> List<Tool> { all(db) }
 
 export mutation add(user: User, edit db: State, edit tx: Tx, details: ToolDetails) -> Text {
   access.check_owner(user)

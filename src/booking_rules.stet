@@ -1,0 +1,43 @@
+// The tests behind the rules about bookings in state.stet.
+import ../share/minutes { last_mark, Minute }
+import ../share/schedule { double_booking }
+import ./book
+import ./state { Booking, State }
+
+// A booking that's added or changed is tested for its own time, which limits.stet proves to be
+// enough. New figures are tested against every booking that isn't over.
+pub fn keeps_within_limits(before: State, after: State, now: Minute) -> Bool {
+  if after.compressor != before.compressor {
+    return book.unfinished(after, now).all(((_, booking)) => fits(after, booking, now))
+  }
+
+  after.bookings.all_changes(
+    before.bookings,
+    (_, _, saved) => fits(after, saved else return true, now),
+  )
+}
+
+fn fits(db: State, booking: Booking, now: Minute) -> Bool {
+  db.compressor is some(compressor) and book.strain_on(db, booking, compressor, now) is none
+}
+
+pub fn books_nothing_twice(before: State, after: State) -> Bool {
+  after.bookings.all_changes(before.bookings, (id, _, saved) => {
+    stint = saved?.stint else return true
+    book.during(after, stint.span)
+      .all(((other_id, other)) => other_id == id or double_booking([other.stint], stint) is none)
+  })
+}
+
+pub fn keeps_the_past(before: State, after: State, now: Minute) -> Bool {
+  after.bookings.all_changes(before.bookings, (_, previous, saved) => {
+    if previous?.stint is some(begun) and begun.span.start <= now {
+      kept = saved?.stint else return false
+      return (kept.tool_id, kept.draw, kept.span.start)
+          == (begun.tool_id, begun.draw, begun.span.start)
+        and min(kept.span.end, now + 1) == min(begun.span.end, now + 1)
+    }
+
+    (saved?.stint.span.start else now) >= last_mark(now)
+  })
+}

@@ -1,0 +1,130 @@
+// These scenes call the server directly, as anyone could.
+import calls { Edit }
+import tasks
+import time { Date }
+import server/scenarios { anonymous, kill, start, wait }
+import ../share/minutes { tuesday }
+import ../share/schedule { Hours }
+import ./account { signed_in }
+import ./fixtures { add_tool, booked, make_booking, open_shop, reserving }
+import ./main { play }
+import ./workshop
+import ./sheets
+
+with scenarios
+
+test "people work side by side until the air is used up" {
+  play(() => {
+    shop = open_shop()
+    make_booking(shop.amina, shop.blaster, "10:00", "11:00")
+    make_booking(shop.hassan, shop.pen, "09:30", "10:30")
+    expect shop.owner.send(reserving(shop.needle, "10:25", "11:00")) fails e
+      and e.message.contains("At 10:25 the tools would draw 120 L/min")
+    make_booking(shop.owner, shop.needle, "10:30", "11:00")
+    expect booked(shop)
+      == ["hassan Pen 09:30–10:30", "amina Blaster 10:00–11:00", "Owner Needle 10:30–11:00"]
+  })
+}
+
+test "of two people who book together, one is refused if the air, the run or the tool won't do for both" {
+  play(() => {
+    shop = open_shop()
+    rival = each(0..3)
+    rivals = [
+      reserving(shop.chisel, "10:30", "11:30"),
+      reserving(shop.pen, "11:25", "12:05"),
+      reserving(shop.blaster, "10:00", "11:00"),
+    ]
+
+    simulate(only: [], () => {
+      replies = tasks.map_index(2, i => {
+        if i == 0 {
+          shop.amina.post_call(reserving(shop.blaster, "10:00", "11:00"))
+        } else {
+          shop.hassan.post_call(rivals[rival])
+        }
+      })
+
+      expect replies.map(reply => reply.status()).sorted() == [200, 400]
+      expect booked(shop).size == 1
+    })
+  })
+}
+
+test "work that's over still counts toward its run" {
+  play(() => {
+    shop = open_shop()
+    make_booking(shop.amina, shop.pen, "09:00", "09:05")
+    make_booking(shop.amina, shop.pen, "09:30", "10:45")
+    wait(115m)
+    expect shop.hassan.send(reserving(shop.pen, "10:55", "11:05")) fails e
+      and e.message.contains("would run 09:00–11:05")
+    make_booking(shop.hassan, shop.pen, "11:15", "13:15")
+  })
+}
+
+test "midnight doesn't end a run" {
+  play(() => {
+    shop = open_shop()
+    hours = shop.owner.send(Server.workshop.setup()).hours
+    _ = shop.owner.send(Server.workshop.set_hours(Edit.of(hours, Hours { opens: 0, closes: 1440 })))
+    make_booking(shop.amina, shop.pen, "22:30", "24:00")
+    expect shop.hassan.send(reserving(shop.pen, "00:25", "00:35", tuesday)) fails e
+      and e.message.contains("would run 22:30–00:35")
+    make_booking(shop.hassan, shop.pen, "00:25", "00:30", tuesday)
+    expect shop.hassan.send(reserving(shop.pen, "22:25", "22:30")) fails e
+      and e.message.contains("would run 22:25–00:30")
+  })
+}
+
+test "a booking needs a real tool, and a time that's open and still to come" {
+  play(() => {
+    shop = open_shop()
+    for (call, reason) in [
+      (reserving(shop.pen, "08:55", "10:00"), "That time has passed."),
+      (
+        reserving(shop.pen, "10:00", "11:00", Date { year: 0, month: 1, day: 1 }),
+        "That time has passed.",
+      ),
+      (
+        reserving(shop.pen, "10:00", "24:00", Date { year: 9999, month: 12, day: 31 }),
+        "The book only goes",
+      ),
+      (reserving(shop.pen, "17:30", "18:30"), "The workshop is only open"),
+      (reserving(shop.pen, "10:00", "10:00"), "Choose an end that's after the start."),
+      (reserving("hammer", "10:00", "11:00"), "There's no such tool."),
+    ] {
+      expect shop.amina.send(call) fails e and e.message.starts_with(reason)
+    }
+  })
+}
+
+test "nobody books before the compressor's figures are in" {
+  play(() => {
+    owner = signed_in("owner")
+    expect owner.send(reserving(add_tool(owner, "Pen", 30), "10:00", "11:00")) fails e
+      and e.message == "The owner hasn't entered the compressor's figures yet."
+  })
+}
+
+test "a visitor can't read the book or write in it" {
+  play(() => {
+    shop = open_shop()
+    expect anonymous().send(Server.sheets.of_day(none)) fails e and e.kind is :signed_out
+    expect anonymous().send(reserving(shop.pen, "10:00", "11:00")) fails e and e.kind is :signed_out
+  })
+}
+
+test "a booking lasts through a crash, and isn't made twice if it's sent again" {
+  play(() => {
+    shop = open_shop()
+    same_call = shop.amina.with_header("idempotency-key", "first")
+    make_booking(same_call, shop.blaster, "10:00", "11:00")
+    kill()
+    start([])
+    make_booking(same_call, shop.blaster, "10:00", "11:00")
+    expect booked(shop) == ["amina Blaster 10:00–11:00"]
+    expect shop.hassan.send(reserving(shop.chisel, "10:00", "11:00")) fails e
+      and e.message.starts_with("There isn't enough air.")
+  })
+}

@@ -1,0 +1,64 @@
+// The workshop that most scenes begin with. It's just after 09:00 on a Monday, and the compressor
+// supplies 100 L/min, runs for up to 2 hours, and then rests for 30 minutes.
+import calls { Edit, ExportCall }
+import time { Date }
+import server/scenarios { TestClient }
+import ../share/limits { usual }
+import ../share/minutes { clock, monday }
+import ../share/plan { Plan }
+import ./account { signed_in }
+import ./bookings
+import ./people { invited }
+import ./sheets { Entry }
+import ./tools { ToolDetails }
+import ./workshop
+
+// The tools are given by their ids, and draw 20, 30, 50 and 70 L/min.
+pub data Shop {
+  owner: TestClient,
+  amina: TestClient,
+  hassan: TestClient,
+  needle: Text,
+  pen: Text,
+  chisel: Text,
+  blaster: Text,
+}
+
+pub fn open_shop() -> Shop {
+  owner = signed_in("owner")
+  _ = owner.send(Server.workshop.set_compressor(Edit.of(none, usual)))
+  Shop {
+    owner,
+    amina: invited("amina").0,
+    hassan: invited("hassan").0,
+    needle: add_tool(owner, "Needle", 20),
+    pen: add_tool(owner, "Pen", 30),
+    chisel: add_tool(owner, "Chisel", 50),
+    blaster: add_tool(owner, "Blaster", 70),
+  }
+}
+
+pub fn add_tool(owner: TestClient, name: Str, draw: Int) -> Text {
+  owner.send(Server.tools.add(ToolDetails { name, purpose: "", draw }))
+}
+
+pub fn plan(tool_id: Str, from: Str, until: Str, day: Date = monday) -> Plan {
+  Plan { tool_id, day, from: clock(from), until: clock(until) }
+}
+
+pub fn reserving(tool_id: Str, from: Str, until: Str, day: Date = monday) -> ExportCall<Text> {
+  Server.bookings.reserve(plan(tool_id, from, until, day))
+}
+
+pub fn make_booking(person: TestClient, tool_id: Str, from: Str, until: Str, day: Date = monday) {
+  _ = person.send(reserving(tool_id, from, until, day))
+}
+
+pub fn entries_for(person: TestClient, day: Date = monday) -> List<Entry> {
+  person.send(Server.sheets.of_day(day))?.entries else []
+}
+
+// Gives a line such as "amina Pen 10:00–11:00" for each booking.
+pub fn booked(shop: Shop, day: Date = monday) -> List<Text> {
+  entries_for(shop.owner, day).map(it => "{it.preparator} {it.tool} {it.stint.span.text()}")
+}

@@ -1,0 +1,57 @@
+// Reading the book.
+import time { Date }
+import server/backend { Now, User }
+import ../share/air { Stint }
+import ../share/compressor { Compressor }
+import ../share/minutes { day_of, Minute, whole_day }
+import ../share/plan { Remark }
+import ../share/schedule { Hours }
+import ./access
+import ./account
+import ./state { Booking, State }
+import ./tools { Tool }
+import ./wall_clock
+
+// A booking, as it's shown.
+pub data Entry { key id: Text, stint: Stint, preparator: Text, tool: Text, specimen: Remark }
+
+// One day of the book. `entries` is in order of starting, and includes those on other days that
+// could share a run with this one's.
+pub data Sheet {
+  day: Date,
+  now: Minute,
+  viewer_id: Text,
+  compressor: Compressor,
+  hours: Hours,
+  tools: List<Tool>,
+  entries: List<Entry>,
+}
+
+// Gives today's sheet unless another day is asked for, and none until there's a compressor.
+export query of_day(user: User, db: State, moment: Now, asked_for: Date?) -> Sheet? {
+  now = wall_clock.minute_at(moment)
+  day = asked_for else day_of(now)
+  compressor = try db.compressor
+  nearby = access.bookings_during(db, user, compressor.reach(whole_day(day)))
+  Sheet {
+    day,
+    now,
+    viewer_id: user.id,
+    compressor,
+    hours: db.hours,
+    tools: tools.all(db),
+    entries: entries(db, nearby),
+  }
+}
+
+fn entries(db: State, bookings: [(Text, Booking)]) -> List<Entry> {
+  unsorted = bookings.map(((id, booking)) => Entry {
+    id,
+    stint: booking.stint,
+    preparator: account.name_of(db, booking.stint.preparator_id),
+    tool: db.tools.get(booking.stint.tool_id)?.name else panic("tools are never removed"),
+    specimen: booking.specimen,
+  })
+
+  unsorted.sorted_by(entry => entry.stint.span.start)
+}
