@@ -3,7 +3,14 @@
 /* Fired clay, on the warm grays of Devonian limestone. */
 @palette { color: #b4501e; gray: warm }
 
-:root { --font-heading: "Iowan Old Style", "Palatino Linotype", Georgia, serif }
+:root {
+  --font-heading: "Iowan Old Style", "Palatino Linotype", Georgia, serif;
+
+  /* A run is warm and a rest is cool. Green is kept for where there's room. */
+  --run: light-dark(#b4501e, #b95a28);
+  --rest: light-dark(#2f5f8f, #94bfe8);
+  --rest-soft: light-dark(#eaf2fa, #1e2c3a);
+}
 
 .trilobite { color: var(--primary-text) }
 .brand .trilobite { width: 1.75rem; height: 1.75rem }
@@ -21,3 +28,24 @@
 fieldset[name=code] { display: contents }
 
 .side-by-side { display: grid; grid-auto-flow: column; grid-auto-columns: 1fr; gap: 0.75rem }
+
+.not-set-up .trilobite { width: 5rem; height: 5rem }
+.day-picker { flex-wrap: nowrap }
+.day-picker input { width: auto }
+
+.activity::before {
+  content: ""; display: inline-block; width: 0.5em; height: 0.5em; margin: 0 0.35em 0.1em 0;
+  border-radius: 50%; background: var(--run);
+}
+.activity.is-resting::before { background: var(--rest) }
+.activity.is-rested::before { background: var(--success-mark) }
+
+.run-card { padding: 0; overflow: hidden }
+.run-card > * { padding-inline: 1rem }
+.run-card > header {
+  display: flex; flex-wrap: wrap; align-items: center; gap: 0.5rem; padding-block: 0.65rem;
+  border-bottom: 1px solid var(--border); background: var(--muted);
+}
+.run-card h3 { margin: 0 auto 0 0 }
+.run-card > footer { padding-block: 0.4rem; background: var(--rest-soft); color: var(--rest); font-size: 0.85rem }
+.entry p { margin: 0 }

@@ -38,6 +38,16 @@ pub fn open_shop() -> Shop {
   }
 }
 
+// Monday has a run from 10:00 to 11:45, with an overlap and a short pause, and one from 14:00.
+pub fn busy_shop() -> Shop {
+  shop = open_shop()
+  make_booking(shop.hassan, shop.blaster, "14:00", "15:00")
+  make_booking(shop.amina, shop.chisel, "10:00", "11:00")
+  make_booking(shop.hassan, shop.pen, "10:30", "11:15")
+  make_booking(shop.amina, shop.needle, "11:30", "11:45")
+  shop
+}
+
 pub fn add_tool(owner: TestClient, name: Str, draw: Int) -> Text {
   owner.send(Server.tools.add(ToolDetails { name, purpose: "", draw }))
 }

@@ -8,7 +8,7 @@ import ./people { invited }
 test "the owner enters the compressor's figures, and is told of a mistake"
     with scenarios, test_tabs {
   play(() => {
-    tab = signed_in("owner").open_tab("/")
+    tab = signed_in("owner").open_tab("/workshop")
     tab.click("Enter its figures")
     tab.type("Air supply", "160")
     tab.type("Longest run", "90")
@@ -23,7 +23,7 @@ test "the owner enters the compressor's figures, and is told of a mistake"
 
 test "the workshop has to close after it opens" with scenarios, test_tabs {
   play(() => {
-    tab = signed_in("owner").open_tab("/")
+    tab = signed_in("owner").open_tab("/workshop")
     tab.click("Change the hours")
     tab.type("Opens", "20:00")
     tab.click("Save")
@@ -37,7 +37,7 @@ test "the workshop has to close after it opens" with scenarios, test_tabs {
 test "nobody else is offered those changes, or can make them" with scenarios, test_tabs {
   play(() => {
     (other, _) = invited("amina", each(:preparator, :foreman))
-    expect other.open_tab("/").count(css("main header button")) == 0
+    expect other.open_tab("/workshop").count(css("main header button")) == 0
     expect other.send(Server.workshop.set_compressor(Edit.of(none, usual))) fails e
       and e.message == "Only the owner can change that."
     hours = other.send(Server.workshop.setup()).hours

@@ -39,7 +39,8 @@ pub view Shell(children: view()) in Layout {
     <header>
       <a class="brand" href="/"><Trilobite/>"Bench Book"</a>
       <nav>
-        <NavLink section="" icon={icons.wrench} label="Workshop"/>
+        <NavLink section="" icon={icons.book_open} label="The book"/>
+        <NavLink section="workshop" icon={icons.wrench} label="Workshop"/>
         if @viewer.is_staff {
           <NavLink section="people" icon={icons.users} label="People"/>
         }

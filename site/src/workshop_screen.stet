@@ -9,7 +9,7 @@ import ./form_fields { Field }
 import ./layout { Shell }
 import ./setup_forms { CompressorDialog, HoursDialog }
 
-view WorkshopScreen() at "/" in Shell {
+view WorkshopScreen() at "/workshop" in Shell {
   live setup = await Server.workshop.setup()
   live viewer = await Server.account.viewer()
 

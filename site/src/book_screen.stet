@@ -1,0 +1,79 @@
+// The bench book, a day at a time.
+import icons { Icon }
+import router
+import time { Date }
+import ../../share/minutes { day_of }
+import ../../src/account
+import ../../src/sheets { Sheet }
+import ./day { day_text }
+import ./day_figures { DayFigures }
+import ./layout { Shell }
+import ./run_list { RunList }
+import ./trilobite { Trilobite }
+
+view BookScreen(day: Date? = none) at "/" in Shell {
+  live sheet = await Server.sheets.of_day(day)
+  live viewer = await Server.account.viewer()
+
+  <main class="flow book">
+    if @sheet is some(sheet) and not sheet.tools.is_empty() {
+      <DaySheet sheet={sheet}/>
+    } else {
+      <NotSetUp is_owner={@viewer.is_owner}/>
+    }
+  </main>
+}
+
+view DaySheet(sheet: Sheet) {
+  <title>"{day_text(sheet.day)} · Bench Book"</title>
+  <header>
+    <hgroup>
+      <h1>{day_text(sheet.day)}</h1>
+      <p>
+        "{distance_text(time.days_between(day_of(sheet.now), sheet.day))} · open {sheet.hours.text()}"
+      </p>
+    </hgroup>
+    <DayPicker day={sheet.day}/>
+  </header>
+  <DayFigures sheet={sheet}/>
+  <section>
+    <h2>"Runs and bookings"</h2>
+    <RunList sheet={sheet}/>
+  </section>
+}
+
+fn distance_text(days: Int) -> Text {
+  match days {
+    -1 => "Yesterday"
+    0 => "Today"
+    1 => "Tomorrow"
+    else => if days < 0 { "{-days} days ago" } else { "In {days} days" }
+  }
+}
+
+view DayPicker(day: Date) {
+  <div class="row day-picker">
+    <a class="button ghost" href="/">"Today"</a>
+    <input
+      type="date"
+      aria-label="Go to a day"
+      value={day}
+      on.change={router.step("/?day={value}")}
+    />
+  </div>
+}
+
+view NotSetUp(is_owner: Bool) {
+  <div class="empty not-set-up">
+    <Trilobite/>
+    <h1>"The book isn't open yet"</h1>
+    if is_owner {
+      <p>"Enter the compressor's figures and add its tools. Then invite your preparators."</p>
+      <a class="button primary" href="/workshop">
+        <Icon name={icons.wrench}/>"Set up the workshop"
+      </a>
+    } else {
+      <p>"You can book once the owner has entered the compressor's figures and its tools."</p>
+    }
+  </div>
+}

@@ -1,0 +1,19 @@
+// What the page works out from a day's sheet.
+import locale
+import time { Date }
+import ../../share/air { Stint }
+import ../../share/minutes { Span, whole_day }
+import ../../share/runs { runs }
+import ../../src/sheets { Sheet }
+
+pub fn stints_of(sheet: Sheet) -> List<Stint> { sheet.entries.map(entry => entry.stint) }
+
+// Gives the runs that fall on the sheet's day, if only in part.
+pub fn runs_of(sheet: Sheet) -> List<Span> {
+  runs(stints_of(sheet), sheet.compressor.rest).filter(run => run.overlaps(whole_day(sheet.day)))
+}
+
+// Writes a date as in "Monday 1 March".
+pub fn day_text(day: Date) -> Text {
+  "{locale.weekday_name(day.weekday())} {day.day} {locale.month_name(day.month)}"
+}
