@@ -49,3 +49,22 @@ fieldset[name=code] { display: contents }
 .run-card h3 { margin: 0 auto 0 0 }
 .run-card > footer { padding-block: 0.4rem; background: var(--rest-soft); color: var(--rest); font-size: 0.85rem }
 .entry p { margin: 0 }
+
+.booking-dialog { width: 30rem }
+.when { display: grid; grid-template-columns: 1.5fr 1fr 1fr; gap: 0.75rem }
+.forecast {
+  display: grid; align-content: center; gap: 0.4rem; min-height: 6.5rem; padding: 0.75rem 1rem;
+  border-radius: var(--radius); background: var(--success-soft);
+}
+.forecast p { display: flex; gap: 0.5rem; margin: 0; color: var(--success); font-weight: 500 }
+.forecast svg { flex: none; margin-top: 0.15em }
+.forecast.misfit { background: var(--destructive-soft) }
+.forecast.misfit p { color: var(--destructive) }
+.gauge { display: grid; grid-template-columns: 2rem 1fr 10rem; align-items: center; gap: 0.5rem }
+.gauge span { text-align: end; font-variant-numeric: tabular-nums }
+
+/* While a booking is being saved it can arrive on the sheet, and would seem to clash with itself. */
+form[aria-busy=true] .misfit { visibility: hidden }
+
+/* The server's refusal would only repeat the forecast. */
+form:has(.misfit) .form-error { display: none }

@@ -3,8 +3,10 @@ import icons { Icon }
 import router
 import time { Date }
 import ../../share/minutes { day_of }
+import ../../share/plan { Plan }
 import ../../src/account
 import ../../src/sheets { Sheet }
+import ./booking_dialog { NewBookingDialog }
 import ./day { day_text }
 import ./day_figures { DayFigures }
 import ./layout { Shell }
@@ -25,6 +27,14 @@ view BookScreen(day: Date? = none) at "/" in Shell {
 }
 
 view DaySheet(sheet: Sheet) {
+  var suggested: Plan? = none
+  live all_day = Plan {
+    tool_id: sheet.tools[0].id,
+    day: sheet.day,
+    from: sheet.hours.opens,
+    until: sheet.hours.closes,
+  }
+
   <title>"{day_text(sheet.day)} · Bench Book"</title>
   <header>
     <hgroup>
@@ -34,12 +44,18 @@ view DaySheet(sheet: Sheet) {
       </p>
     </hgroup>
     <DayPicker day={sheet.day}/>
+    <button class="primary" on.click={@suggested = @all_day}>
+      <Icon name={icons.plus}/>"Book a tool"
+    </button>
   </header>
   <DayFigures sheet={sheet}/>
   <section>
     <h2>"Runs and bookings"</h2>
     <RunList sheet={sheet}/>
   </section>
+  if @suggested is some(plan) {
+    <NewBookingDialog sheet={sheet} suggested={plan} on.close={@suggested = none}/>
+  }
 }
 
 fn distance_text(days: Int) -> Text {

@@ -4,9 +4,19 @@ import time { Date }
 import ../../share/air { Stint }
 import ../../share/minutes { Span, whole_day }
 import ../../share/runs { runs }
+import ../../share/schedule { Schedule }
 import ../../src/sheets { Sheet }
 
 pub fn stints_of(sheet: Sheet) -> List<Stint> { sheet.entries.map(entry => entry.stint) }
+
+pub fn schedule_of(sheet: Sheet) -> Schedule {
+  Schedule {
+    compressor: sheet.compressor,
+    hours: sheet.hours,
+    now: sheet.now,
+    stints: stints_of(sheet),
+  }
+}
 
 // Gives the runs that fall on the sheet's day, if only in part.
 pub fn runs_of(sheet: Sheet) -> List<Span> {
