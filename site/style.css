@@ -1,4 +1,5 @@
 @import "stet/look";
+@import "./timeline.css";
 
 /* Fired clay, on the warm grays of Devonian limestone. */
 @palette { color: #b4501e; gray: warm }

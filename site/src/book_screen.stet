@@ -11,6 +11,7 @@ import ./day { day_text }
 import ./day_figures { DayFigures }
 import ./layout { Shell }
 import ./run_list { RunList }
+import ./timeline { Timeline }
 import ./trilobite { Trilobite }
 
 view BookScreen(day: Date? = none) at "/" in Shell {
@@ -49,6 +50,7 @@ view DaySheet(sheet: Sheet) {
     </button>
   </header>
   <DayFigures sheet={sheet}/>
+  <Timeline sheet={sheet}/>
   <section>
     <h2>"Runs and bookings"</h2>
     <RunList sheet={sheet}/>

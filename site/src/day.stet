@@ -23,6 +23,11 @@ pub fn runs_of(sheet: Sheet) -> List<Span> {
   runs(stints_of(sheet), sheet.compressor.rest).filter(run => run.overlaps(whole_day(sheet.day)))
 }
 
+// Gives the number of the tool's color in timeline.css.
+pub fn color_of(sheet: Sheet, tool_id: Str) -> Int {
+  (sheet.tools.find_where(tool => tool.id == tool_id) else panic("a sheet lists every tool")) % 6
+}
+
 // Writes a date as in "Monday 1 March".
 pub fn day_text(day: Date) -> Text {
   "{locale.weekday_name(day.weekday())} {day.day} {locale.month_name(day.month)}"

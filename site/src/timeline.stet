@@ -1,0 +1,87 @@
+// A day from left to right: the compressor's runs and rests, the air, and a lane for each tool.
+import ../../share/minutes { length_text, Span }
+import ../../share/runs { runs }
+import ../../src/sheets { Entry, Sheet }
+import ../../src/tools { Tool }
+import ./air_chart { AirChart }
+import ./axis { axis_of, HourLabels, Placed }
+import ./day { color_of, stints_of }
+
+// This is in pixels. A bar that would be too narrow for its words has them only in its tooltip.
+const least_hour_width = 84
+
+pub view Timeline(sheet: Sheet) {
+  live shown = axis_of(sheet)
+
+  // A phone only has room for a few hours, which should be the coming ones.
+  task show_now { 
+    restart on sheet.day
+
+    gone_by = if @shown.has(sheet.now) { sheet.now - @shown.start } else { 0 }
+    Window.scroll("timeline", max(0, gone_by - 30) * least_hour_width / 60, 0)
+  }
+
+  <div id="timeline" class="timeline" role="region" aria-label="The day's timeline" tabindex="0">
+    <div class="lanes" style.--hours="{@shown.length() / 60}" style.--hour-width="{least_hour_width}px">
+      <div class="lane hours"><div></div><div class="track"><HourLabels axis={@shown}/></div></div>
+      <div class="lane runs">
+        <div>"Compressor"<small>"Runs and rests"</small></div>
+        <div class="track"><RunBars sheet={sheet} axis={@shown}/></div>
+      </div>
+      <div class="lane air">
+        <div>"Air drawn"<small>"of {sheet.compressor.supply} L/min"</small></div>
+        <div class="track"><AirChart sheet={sheet} axis={@shown}/></div>
+      </div>
+      for tool in sheet.tools { <ToolLane sheet={sheet} tool={tool} axis={@shown}/> }
+      if @shown.start < sheet.now < @shown.end {
+        <div class="overlay">
+          <Placed
+            axis={@shown}
+            span={Span { start: @shown.start, end: sheet.now }}
+            class="elapsed"
+          />
+        </div>
+      }
+    </div>
+  </div>
+}
+
+view RunBars(sheet: Sheet, axis: Span) {
+  for run in runs(stints_of(sheet), sheet.compressor.rest) key run.start {
+    rest = Span { start: run.end, end: run.end + sheet.compressor.rest }
+    <Placed axis={axis} span={run} class="run" data-tip="Run {run.text()}">
+      if run.length() >= 30 { {length_text(run.length())} }
+    </Placed>
+    <Placed axis={axis} span={rest} class="rest" data-tip="Rest {rest.text()}">
+      if rest.length() >= 15 { "rest" }
+    </Placed>
+  }
+}
+
+view ToolLane(sheet: Sheet, tool: Tool, axis: Span) {
+  <div
+    class="lane tool color-{color_of(sheet, tool.id)}"
+    role="group"
+    aria-label={tool.details.name}
+  >
+    <div>{tool.details.name}<small>"{tool.details.draw} L/min"</small></div>
+    <div class="track">
+      for entry in sheet.entries if entry.stint.tool_id == tool.id {
+        <BookedBar entry={entry} axis={axis} is_own={entry.stint.preparator_id == sheet.viewer_id}/>
+      }
+    </div>
+  </div>
+}
+
+view BookedBar(entry: Entry, axis: Span, is_own: Bool) {
+  live span = entry.stint.span
+
+  <Placed axis={axis} span={@span} class="booked" data-tip="{entry.preparator}, {@span.text()}">
+    <div class.own={is_own}>
+      <b>
+        if is_own { "You" } else { {entry.preparator} }
+      </b>
+      if @span.length() >= 60 { <small>{@span.text()}</small> }
+    </div>
+  </Placed>
+}
