@@ -1,10 +1,15 @@
 // What a preparator asks for when they book.
 import time { Date }
-import ./minutes { ClockTime, midnight, Span }
+import ./minutes { ClockTime, day_of, midnight, Span }
 
 pub type Remark = Text where it.char_count() <= 80, "Keep this to 80 characters."
 
 pub data Plan { tool_id: Text, day: Date, from: ClockTime, until: ClockTime, specimen: Remark = "" }
+
+pub fn Plan.new(tool_id: Str, span: Span, specimen: Remark = "") -> Plan {
+  day = day_of(span.start)
+  Plan { tool_id, day, from: span.start - midnight(day), until: span.end - midnight(day), specimen }
+}
 
 pub const out_of_order = "Choose an end that's after the start."
 

@@ -44,6 +44,20 @@
 .booked b { overflow: hidden; text-overflow: ellipsis }
 .booked small { color: inherit; font-size: 0.7rem }
 
+/* A tool's lane is hatched, and its openings are laid over that. */
+.tool .track, .no-room { background: repeating-linear-gradient(135deg, var(--border) 0 1px, var(--muted) 1px 6px) }
+.opening > * { position: absolute; inset: 4px 1px; width: auto; min-height: 0; padding: 0; border-radius: 6px; text-align: center; font-size: 1rem }
+.opening > button { display: grid; place-content: center; color: var(--success) }
+.is-alongside { background: color-mix(in srgb, var(--success-mark) 34%, var(--card)); border: 1px solid var(--success-mark) }
+.is-beside_you { background: radial-gradient(var(--success-mark) 0.8px, var(--success-soft) 1.3px) 0 0 / 7px 7px }
+.is-longer_run { background: var(--success-soft); border: 1px dashed var(--success-mark) }
+.is-own_run { background: var(--card); border: 1px solid var(--border) }
+.opening > button:hover { outline: 2px solid var(--success-mark); outline-offset: -2px }
+
+.swatch { display: inline-block; flex: none; width: 1.1rem; height: 1.1rem; border-radius: 4px }
+.legend { display: flex; flex-wrap: wrap; gap: 0.4rem 1.1rem; margin: 0.75rem 0 0; padding: 0; color: var(--muted-foreground); font-size: 0.8rem }
+.legend li { display: flex; align-items: center; gap: 0.4rem; margin-block: 0 }
+
 .overlay { position: absolute; inset: 0 0 0 var(--names); pointer-events: none }
 .elapsed { border-right: 2px solid var(--foreground); background: color-mix(in srgb, var(--muted) 45%, transparent) }
 

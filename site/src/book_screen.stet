@@ -7,9 +7,11 @@ import ../../share/plan { Plan }
 import ../../src/account
 import ../../src/sheets { Sheet }
 import ./booking_dialog { NewBookingDialog }
-import ./day { day_text }
+import ./day { day_text, first_suggestion, openings_of }
 import ./day_figures { DayFigures }
 import ./layout { Shell }
+import ./openings { Opening }
+import ./room_finder { RoomFinder }
 import ./run_list { RunList }
 import ./timeline { Timeline }
 import ./trilobite { Trilobite }
@@ -29,12 +31,9 @@ view BookScreen(day: Date? = none) at "/" in Shell {
 
 view DaySheet(sheet: Sheet) {
   var suggested: Plan? = none
-  live all_day = Plan {
-    tool_id: sheet.tools[0].id,
-    day: sheet.day,
-    from: sheet.hours.opens,
-    until: sheet.hours.closes,
-  }
+  live found = openings_of(sheet)
+
+  fn suggest(opening: Opening) { @suggested = Plan(opening.tool_id, opening.span) }
 
   <title>"{day_text(sheet.day)} · Bench Book"</title>
   <header>
@@ -45,16 +44,22 @@ view DaySheet(sheet: Sheet) {
       </p>
     </hgroup>
     <DayPicker day={sheet.day}/>
-    <button class="primary" on.click={@suggested = @all_day}>
+    <button class="primary" on.click={@suggested = first_suggestion(sheet, @found)}>
       <Icon name={icons.plus}/>"Book a tool"
     </button>
   </header>
   <DayFigures sheet={sheet}/>
-  <Timeline sheet={sheet}/>
-  <section>
-    <h2>"Runs and bookings"</h2>
-    <RunList sheet={sheet}/>
-  </section>
+  <Timeline sheet={sheet} found={@found} on.pick={suggest(value)}/>
+  <div class="columns">
+    <section class="wide">
+      <h2>"Runs and bookings"</h2>
+      <RunList sheet={sheet}/>
+    </section>
+    <section>
+      <h2>"Room to work"</h2>
+      <RoomFinder sheet={sheet} found={@found} on.pick={suggest(value)}/>
+    </section>
+  </div>
   if @suggested is some(plan) {
     <NewBookingDialog sheet={sheet} suggested={plan} on.close={@suggested = none}/>
   }

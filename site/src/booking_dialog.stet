@@ -10,7 +10,7 @@ import ./form_fields { Field, TimeOptions }
 import ./forecast { Forecast, latest_end }
 
 pub view NewBookingDialog(sheet: Sheet, suggested: Plan, on.close) {
-  var draft = Draft.of(suggested)
+  var draft = Draft<Plan>.blank().preset((edit blank) => blank.set(suggested))
 
   <Dialog aria-label="Book a tool" class="booking-dialog" on.close={on.close()}>
     <form

@@ -2,10 +2,12 @@
 import locale
 import time { Date }
 import ../../share/air { Stint }
-import ../../share/minutes { Span, whole_day }
+import ../../share/minutes { day_of, Span, whole_day }
+import ../../share/plan { Plan }
 import ../../share/runs { runs }
-import ../../share/schedule { Schedule }
+import ../../share/schedule { Hours, Schedule }
 import ../../src/sheets { Sheet }
+import ./openings { Opening, openings }
 
 pub fn stints_of(sheet: Sheet) -> List<Stint> { sheet.entries.map(entry => entry.stint) }
 
@@ -21,6 +23,34 @@ pub fn schedule_of(sheet: Sheet) -> Schedule {
 // Gives the runs that fall on the sheet's day, if only in part.
 pub fn runs_of(sheet: Sheet) -> List<Span> {
   runs(stints_of(sheet), sheet.compressor.rest).filter(run => run.overlaps(whole_day(sheet.day)))
+}
+
+pub fn openings_of(sheet: Sheet) -> List<Opening> {
+  schedule = schedule_of(sheet)
+  sheet.tools.flat_map(
+    tool => openings(schedule, sheet.day, tool.id, tool.details.draw, sheet.viewer_id)
+  )
+}
+
+// Gives a plan for the form to begin with. It's the earliest opening that's worth sitting down for,
+// or else the start of the next day that's still to come.
+pub fn first_suggestion(sheet: Sheet, found: [Opening]) -> Plan {
+  worthwhile = found.filter(
+    it => it.kind is not :beside_you
+      and it.span.length() >= min(15, sheet.compressor.longest_run / 2)
+  )
+  if worthwhile.min_by(it => it.span.start) is some(first) {
+    return Plan(first.tool_id, first.span)
+  }
+
+  Hours { opens, closes } = sheet.hours
+  later_day = max(sheet.day, day_of(sheet.now))
+  Plan {
+    tool_id: sheet.tools[0].id,
+    day: later_day.plus_days(1) else later_day,
+    from: opens,
+    until: min(opens + 60, closes),
+  }
 }
 
 // Gives the number of the tool's color in timeline.css.

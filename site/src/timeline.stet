@@ -6,15 +6,29 @@ import ../../src/tools { Tool }
 import ./air_chart { AirChart }
 import ./axis { axis_of, HourLabels, Placed }
 import ./day { color_of, stints_of }
+import ./openings { Kind, Opening }
 
 // This is in pixels. A bar that would be too narrow for its words has them only in its tooltip.
 const least_hour_width = 84
 
-pub view Timeline(sheet: Sheet) {
+pub view Timeline(sheet: Sheet, found: List<Opening>, on.pick: Opening) {
+  <div>
+    <Lanes sheet={sheet} found={found} on.pick={on.pick(value)}/>
+    <ul class="legend">
+      for kind in Kind.all {
+        <li data-tip={kind.effect}><span class="swatch is-{kind.name}"></span>{kind.label}</li>
+      }
+      <li><span class="swatch no-room"></span>"No room"</li>
+      <li class="end wide-only">"Choose any free stretch to book it."</li>
+    </ul>
+  </div>
+}
+
+view Lanes(sheet: Sheet, found: List<Opening>, on.pick: Opening) {
   live shown = axis_of(sheet)
 
   // A phone only has room for a few hours, which should be the coming ones.
-  task show_now { 
+  task show_now {
     restart on sheet.day
 
     gone_by = if @shown.has(sheet.now) { sheet.now - @shown.start } else { 0 }
@@ -22,7 +36,11 @@ pub view Timeline(sheet: Sheet) {
   }
 
   <div id="timeline" class="timeline" role="region" aria-label="The day's timeline" tabindex="0">
-    <div class="lanes" style.--hours="{@shown.length() / 60}" style.--hour-width="{least_hour_width}px">
+    <div
+      class="lanes"
+      style.--hours="{@shown.length() / 60}"
+      style.--hour-width="{least_hour_width}px"
+    >
       <div class="lane hours"><div></div><div class="track"><HourLabels axis={@shown}/></div></div>
       <div class="lane runs">
         <div>"Compressor"<small>"Runs and rests"</small></div>
@@ -32,7 +50,9 @@ pub view Timeline(sheet: Sheet) {
         <div>"Air drawn"<small>"of {sheet.compressor.supply} L/min"</small></div>
         <div class="track"><AirChart sheet={sheet} axis={@shown}/></div>
       </div>
-      for tool in sheet.tools { <ToolLane sheet={sheet} tool={tool} axis={@shown}/> }
+      for tool in sheet.tools {
+        <ToolLane sheet={sheet} tool={tool} axis={@shown} found={found} on.pick={on.pick(value)}/>
+      }
       if @shown.start < sheet.now < @shown.end {
         <div class="overlay">
           <Placed
@@ -58,7 +78,7 @@ view RunBars(sheet: Sheet, axis: Span) {
   }
 }
 
-view ToolLane(sheet: Sheet, tool: Tool, axis: Span) {
+view ToolLane(sheet: Sheet, tool: Tool, axis: Span, found: List<Opening>, on.pick: Opening) {
   <div
     class="lane tool color-{color_of(sheet, tool.id)}"
     role="group"
@@ -66,6 +86,14 @@ view ToolLane(sheet: Sheet, tool: Tool, axis: Span) {
   >
     <div>{tool.details.name}<small>"{tool.details.draw} L/min"</small></div>
     <div class="track">
+      for opening in found if opening.tool_id == tool.id key opening.span.end {
+        <OpeningBar
+          opening={opening}
+          tool_name={tool.details.name}
+          axis={axis}
+          on.pick={on.pick(opening)}
+        />
+      }
       for entry in sheet.entries if entry.stint.tool_id == tool.id {
         <BookedBar entry={entry} axis={axis} is_own={entry.stint.preparator_id == sheet.viewer_id}/>
       }
@@ -83,5 +111,28 @@ view BookedBar(entry: Entry, axis: Span, is_own: Bool) {
       </b>
       if @span.length() >= 60 { <small>{@span.text()}</small> }
     </div>
+  </Placed>
+}
+
+view OpeningBar(opening: Opening, tool_name: Str, axis: Span, on.pick) {
+  live span = opening.span
+
+  <Placed
+    axis={axis}
+    span={@span}
+    class="opening"
+    data-tip="{@span.text()}. {opening.kind.effect}."
+  >
+    if opening.kind is :beside_you {
+      <div class="is-beside_you"></div>
+    } else {
+      <button
+        class="plain is-{opening.kind.name}"
+        aria-label="Book {tool_name} {@span.text()}"
+        on.click={on.pick()}
+      >
+        if @span.length() >= 15 { "+" }
+      </button>
+    }
   </Placed>
 }

@@ -1,7 +1,7 @@
 // These scenes read the timeline's drawing back. It's ten hours wide, so an hour is 10%.
 import test_tabs { BrowserTab, css }
 import server/scenarios
-import ../fixtures { busy_shop }
+import ../fixtures { booked, busy_shop }
 import ../main { play }
 
 with scenarios, test_tabs
@@ -32,5 +32,46 @@ test "the air is stacked up toward the supply, with its total on top" {
     expect style_of(tab, both) == "left:25% width:5%"
     expect style_of(tab, "{both} .color-2") == "height:50%"
     expect style_of(tab, "{both} .color-1") == "height:30%"
+  })
+}
+
+test "the room alongside is drawn in each tool's lane, and can be booked from there" {
+  play(() => {
+    shop = busy_shop()
+    tab = shop.owner.open_tab("/")
+    expect style_of(tab, "[aria-label=Blaster] .opening:has(.is-alongside)")
+      == "left:30% width:7.5%"
+    tab.click("Book Blaster 11:00–11:45")
+    tab.click("Book it")
+    expect booked(shop).has("Owner Blaster 11:00–11:45")
+    expect tab.texts(css(".run")) == ["1 h 45 min", "1 h"]
+  })
+}
+
+test "a tool's openings are listed, without a button where the viewer is already at work" {
+  play(() => {
+    tab = busy_shop().amina.open_tab("/")
+    tab.type("Find room for", "Pen · 30 L/min")
+    expect tab.texts(css(".openings strong")) == [
+      "09:00–09:30", "09:45–10:00", "10:00–10:30", "11:15–11:30", "11:30–11:45", "11:45–12:00",
+      "12:15–13:30", "13:30–14:00", "14:00–15:00", "15:00–15:30", "15:30–17:30", "17:30–18:00",
+    ]
+    expect tab.count(css(".openings button")) == 10 and not tab.is_visible("Book 10:00–10:30")
+    tab.click("Book 14:00–15:00")
+    expect tab.is_visible("100 of 100 L/min")
+  })
+}
+
+test "the form begins at the first opening, or tomorrow if the day has none" {
+  play(() => {
+    amina = busy_shop().amina
+    for (address, day, run) in [
+      ("/", "2027-03-01", "09:00–09:30"),
+      ("/?day=2027-02-01", "2027-03-02", "08:00–09:00"),
+    ] {
+      tab = amina.open_tab(address)
+      tab.click("Book a tool")
+      expect tab.value("Day") == day and tab.is_visible("It fits, in a run {run}.")
+    }
   })
 }
