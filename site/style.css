@@ -41,8 +41,8 @@ fieldset[name=code] { display: contents }
 .activity.is-resting::before { background: var(--rest) }
 .activity.is-rested::before { background: var(--success-mark) }
 
-.run-card { padding: 0; overflow: hidden }
-.run-card > * { padding-inline: 1rem }
+.run-card { display: block; padding: 0; overflow: hidden }
+.run-card > * { margin: 0; padding-inline: 1rem }
 .run-card > header {
   display: flex; flex-wrap: wrap; align-items: center; gap: 0.5rem; padding-block: 0.65rem;
   border-bottom: 1px solid var(--border); background: var(--muted);
@@ -50,6 +50,7 @@ fieldset[name=code] { display: contents }
 .run-card h3 { margin: 0 auto 0 0 }
 .run-card > footer { padding-block: 0.4rem; background: var(--rest-soft); color: var(--rest); font-size: 0.85rem }
 .entry p { margin: 0 }
+.entry small, .openings small { white-space: normal }
 
 .booking-dialog { width: 30rem }
 .when { display: grid; grid-template-columns: 1.5fr 1fr 1fr; gap: 0.75rem }
@@ -61,7 +62,7 @@ fieldset[name=code] { display: contents }
 .forecast svg { flex: none; margin-top: 0.15em }
 .forecast.misfit { background: var(--destructive-soft) }
 .forecast.misfit p { color: var(--destructive) }
-.gauge { display: grid; grid-template-columns: 2rem 1fr 10rem; align-items: center; gap: 0.5rem }
+.gauge { display: grid; grid-template-columns: 2rem 1fr 8.5rem; align-items: center; gap: 0.5rem }
 .gauge span { text-align: end; font-variant-numeric: tabular-nums }
 
 /* While a booking is being saved it can arrive on the sheet, and would seem to clash with itself. */

@@ -38,7 +38,7 @@
 .booked > div {
   position: absolute; inset: 4px 1px; display: grid; align-content: center; overflow: hidden;
   padding-inline: min(0.4rem, 8%); border-radius: 6px; line-height: 1.25;
-  background: color-mix(in srgb, var(--tool) 22%, var(--card)); box-shadow: inset 0 0 0 1px var(--tool);
+  background: color-mix(in srgb, var(--tool) 30%, var(--card)); box-shadow: inset 0 0 0 1px var(--tool);
 }
 .booked > .own { background: var(--tool); color: var(--card) }
 .booked b { overflow: hidden; text-overflow: ellipsis }
@@ -48,9 +48,9 @@
 .tool .track, .no-room { background: repeating-linear-gradient(135deg, var(--border) 0 1px, var(--muted) 1px 6px) }
 .opening > * { position: absolute; inset: 4px 1px; width: auto; min-height: 0; padding: 0; border-radius: 6px; text-align: center; font-size: 1rem }
 .opening > button { display: grid; place-content: center; color: var(--success) }
-.is-alongside { background: color-mix(in srgb, var(--success-mark) 34%, var(--card)); border: 1px solid var(--success-mark) }
-.is-beside_you { background: radial-gradient(var(--success-mark) 0.8px, var(--success-soft) 1.3px) 0 0 / 7px 7px }
-.is-longer_run { background: var(--success-soft); border: 1px dashed var(--success-mark) }
+.is-alongside { background: color-mix(in srgb, var(--success-mark) 24%, var(--card)); border: 0 }
+.is-beside_you { background: radial-gradient(var(--success-mark) 0.5px, var(--success-soft) 1.1px) 0 0 / 7px 7px }
+.is-longer_run { background: var(--card); border: 1px dashed var(--success-mark) }
 .is-own_run { background: var(--card); border: 1px solid var(--border) }
 .opening > button:hover { outline: 2px solid var(--success-mark); outline-offset: -2px }
 
@@ -59,7 +59,7 @@
 .legend li { display: flex; align-items: center; gap: 0.4rem; margin-block: 0 }
 
 .overlay { position: absolute; inset: 0 0 0 var(--names); pointer-events: none }
-.elapsed { border-right: 2px solid var(--foreground); background: color-mix(in srgb, var(--muted) 45%, transparent) }
+.elapsed { border-right: 2px solid color-mix(in srgb, var(--foreground) 45%, transparent); background: color-mix(in srgb, var(--foreground) 4%, transparent) }
 
 @media (width < 40rem) { .lanes { --names: 6.75rem; font-size: 0.8rem } }
 @media print { .lanes { min-width: 0; print-color-adjust: exact } }

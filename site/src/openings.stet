@@ -9,9 +9,9 @@ import ../../share/schedule { Schedule }
 // An opening is `beside_you` where the viewer is already at work, so only someone else can take it.
 pub table Kind | label: Str   | effect: Str {
   alongside    | "Alongside"  | "Adds nothing to the run"
-  beside_you   | "Beside you" | "Room for someone else while you work"
-  longer_run   | "Longer run" | "Stretches a run, within its limit"
-  own_run      | "Own run"    | "A full rest away from any other"
+  beside_you   | "Beside you" | "Room for someone else beside you"
+  longer_run   | "Longer run" | "Makes a run longer"
+  own_run      | "Own run"    | "Makes a run of its own"
 }
 
 pub data Opening { tool_id: Text, span: Span, kind: Kind }
