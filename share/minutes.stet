@@ -26,6 +26,12 @@ pub fn Span.overlaps(self, other: Span) -> Bool {
   @start < other.end and other.start < @end
 }
 
+pub type Stage = coming | under_way | over
+
+pub fn Span.stage(self, now: Minute) -> Stage {
+  if now < @start { :coming } else if now < @end { :under_way } else { :over }
+}
+
 // Gives what's left of this span at `now`, or none if it's over.
 pub fn Span.left_at(self, now: Minute) -> Span? {
   if @end <= now { none } else { Span { start: max(@start, now), end: @end } }

@@ -1,7 +1,7 @@
 // Who may do what. Queries and mutations ask these functions, and don't test the user themselves.
 import calls
 import server/backend { User }
-import ../share/minutes { Span }
+import ../share/minutes { Minute, Span, Stage }
 import ./book
 import ./roles { Role }
 import ./state { Booking, State }
@@ -16,4 +16,37 @@ pub fn check_owner(user: User) {
 // Everyone who is signed in may read the whole book.
 pub fn bookings_during(db: State, _user: User, span: Span) -> List<(Text, Booking)> {
   book.during(db, span)
+}
+
+pub type BookingAction = change | cancel | finish
+
+// Gives the reason for a refusal. The first row that matches wins.
+table booking_refusal(action: BookingAction, is_own: Bool, by_staff: Bool, stage: Stage) -> Str? {
+  :change | false | _     | _          => "Only the person who made a booking can change it."
+  _       | false | false | _          => "That isn't your booking."
+  _       | _     | _     | :over      => "That booking is over, so it stays in the book."
+  :cancel | _     | _     | :under_way => "That booking has begun. Finish it early instead."
+  :finish | _     | _     | :coming    => "That booking hasn't begun. Cancel it instead."
+  _       | _     | _     | _          => none
+}
+
+fn refusal_for(user: User, saved: Booking, action: BookingAction, now: Minute) -> Str? {
+  booking_refusal(
+    action,
+    saved.stint.preparator_id == user.id,
+    is_staff(user),
+    saved.stint.span.stage(now),
+  )
+}
+
+// The page offers just these, so it agrees with the server.
+pub fn actions_on(user: User, saved: Booking, now: Minute) -> List<BookingAction> {
+  BookingAction.all.filter(action => refusal_for(user, saved, action, now) is none)
+}
+
+// Gives the booking if `user` may do `action` to it. Otherwise the page shows why they may not.
+pub fn booking(db: State, user: User, id: Str, action: BookingAction, now: Minute) -> Booking {
+  saved = db.bookings.get(id) else fail calls.not_found("That booking has been cancelled.")
+  if refusal_for(user, saved, action, now) is some(reason) { fail calls.forbidden(reason) }
+  saved
 }

@@ -1,11 +1,12 @@
-import calls { Edit }
+import calls { Edit, Seen }
 import server/access_test { Customer }
 import server/scenarios { anonymous }
 import server/two_worlds
 import ../share/limits { usual }
-import ../share/minutes { tuesday }
+import ../share/minutes { between, tuesday }
 import ./account { joined, signed_in }
-import ./fixtures { add_tool, make_booking }
+import ./bookings
+import ./fixtures { add_tool, make_booking, reserving }
 import ./main { play }
 import ./people { invited }
 import ./workshop
@@ -20,7 +21,7 @@ test "each route keeps users apart" with scenarios {
     :shared("/_calls/sheets/of_day"),
     :shared("/_calls/tools/list"),
     :shared("/_calls/workshop/setup"),
-    :shared_input("/_calls/bookings/reserve", "tool_id"),
+    :shared_input("/_calls/bookings/*", "tool_id"),
   ])
 }
 
@@ -55,6 +56,14 @@ fn set_up_users(name: Str) -> Customer {
   saved = owner.send(Server.workshop.setup()).compressor
   _ = owner.send(Server.workshop.set_compressor(Edit.of(saved, usual)))
   tool = add_tool(owner, "Pen {name.size}", 30)
+  for (from, until) in [("09:00", "09:30"), ("12:00", "13:00")] {
+    id = user.send(reserving(tool, from, until))
+    slot = Seen.of(bookings.Slot { id, tool_id: tool, span: between(from, until) })
+    user.send(
+      if from == "09:00" { Server.bookings.finish(slot) } else { Server.bookings.cancel(slot) }
+    )
+  }
+
   make_booking(user, tool, "10:00", "11:00", tuesday)
   make_booking(leaver, tool, "14:00", "15:00", tuesday)
   Customer {

@@ -1,19 +1,59 @@
 // Making and changing bookings. Each mutation is one transaction, so of two people who want the
 // last of the air, the second is judged with the first one's booking already in the book.
-import calls
-import server/backend { Tx }
+import calls { Edit, Seen }
+import server/backend { Tx, User }
 import ../share/air { Stint }
+import ../share/minutes { last_mark, mark, Span }
 import ../share/plan { out_of_order, Plan }
 import ../share/schedule { Schedule }
+import ./access
 import ./book
 import ./state { Booking, State }
 import ./wall_clock
 
 export mutation reserve(edit db: State, edit tx: Tx, plan: Plan) -> Text {
-  booking = checked_booking(db, tx, plan, replacing: none)
+  booking = checked_booking(db, tx, plan)
   id = tx.new_id()
   db.bookings.insert(id, booking)
   id
+}
+
+export mutation change(
+  user: User,
+  edit db: State,
+  edit tx: Tx,
+  id: Text,
+  edited: Edit<Plan>,
+) -> Plan {
+  saved = access.booking(db, user, id, :change, wall_clock.minute_at(tx.now))
+  plan = edited.over(Plan(saved.stint.tool_id, saved.stint.span, saved.specimen))
+  db.bookings.put(id, checked_booking(db, tx, plan, replacing: saved.stint))
+  plan
+}
+
+// A booking as someone saw it when they chose to end it. If it has moved since, they're asked
+// again.
+pub data Slot { id: Text, tool_id: Text, span: Span }
+
+fn Slot.new(id: Str, saved: Booking) -> Slot {
+  Slot { id, tool_id: saved.stint.tool_id, span: saved.stint.span }
+}
+
+export mutation cancel(user: User, edit db: State, edit tx: Tx, seen: Seen<Slot>) {
+  id = seen.value.id
+  saved = access.booking(db, user, id, :cancel, wall_clock.minute_at(tx.now))
+  seen.check_unchanged(Slot(id, saved))
+  db.bookings.remove(id)
+}
+
+// Ends a booking at the next mark. The time that was worked stays, since the compressor did run.
+export mutation finish(user: User, edit db: State, edit tx: Tx, seen: Seen<Slot>) {
+  (id, now) = (seen.value.id, wall_clock.minute_at(tx.now))
+  saved = access.booking(db, user, id, :finish, now)
+  seen.check_unchanged(Slot(id, saved))
+  var shortened = saved
+  shortened.stint.span.end = last_mark(now) + mark
+  db.bookings.put(id, shortened)
 }
 
 // Gives the caller's booking for this plan, or fails with the reason that they can't have it.

@@ -1,12 +1,14 @@
 // These scenes call the server directly, as anyone could.
-import calls { Edit }
 import tasks
 import time { Date }
 import server/scenarios { anonymous, kill, start, wait }
 import ../share/minutes { tuesday }
 import ../share/schedule { Hours }
 import ./account { signed_in }
-import ./fixtures { add_tool, booked, make_booking, open_shop, reserving }
+import ./fixtures {
+  add_tool, booked, entries_for, make_booking, open_shop, planned, reserving, seen,
+}
+import ./people { invited }
 import ./main { play }
 import ./workshop
 import ./sheets
@@ -126,5 +128,60 @@ test "a booking lasts through a crash, and isn't made twice if it's sent again" 
     expect booked(shop) == ["amina Blaster 10:00–11:00"]
     expect shop.hassan.send(reserving(shop.chisel, "10:00", "11:00")) fails e
       and e.message.starts_with("There isn't enough air.")
+  })
+}
+
+test "each person is offered, and allowed, just what they may do to a booking at each stage" {
+  play(() => {
+    shop = open_shop()
+    make_booking(shop.amina, shop.pen, "10:00", "11:00")
+    (hours_later, who, action) = (each(0..3), each(0..3), each(access.BookingAction.all))
+    person = copy [shop.amina, invited("omar", :foreman).0, shop.hassan][who]
+    wait(1h * hours_later)
+    allowed: List<access.BookingAction> = match (hours_later, who) {
+      (0, 0) => [:change, :cancel]
+      (0, 1) => [:cancel]
+      (1, 0) => [:change, :finish]
+      (1, 1) => [:finish]
+      else => []
+    }
+
+    entry = copy entries_for(person)[0]
+    longer = Edit.of(planned(shop.pen, "10:00", "11:00"), planned(shop.pen, "10:00", "11:30"))
+    reply = match action {
+      :change => person.post_call(Server.bookings.change(entry.id, longer))
+      :cancel => person.post_call(Server.bookings.cancel(seen(entry)))
+      :finish => person.post_call(Server.bookings.finish(seen(entry)))
+    }
+
+    expect entry.actions == allowed
+    expect reply.status() == if allowed.has(action) { 200 } else { 403 }
+  })
+}
+
+test "a booking that has been moved isn't cancelled from a screen that's out of date" {
+  play(() => {
+    shop = open_shop()
+    make_booking(shop.amina, shop.pen, "10:00", "11:00")
+    stale = copy entries_for(shop.owner)[0]
+    moving = Edit.of(planned(shop.pen, "10:00", "11:00"), planned(shop.pen, "14:00", "15:00"))
+    _ = shop.amina.send(Server.bookings.change(stale.id, moving))
+    expect shop.owner.send(Server.bookings.cancel(seen(stale))) fails e
+      and e.code == "changed_elsewhere"
+    shop.amina.send(Server.bookings.cancel(seen(entries_for(shop.amina)[0])))
+    expect shop.owner.send(Server.bookings.cancel(seen(stale))) fails e
+      and e.message == "That booking has been cancelled."
+  })
+}
+
+test "a change that doesn't fit leaves the booking as it was" {
+  play(() => {
+    shop = open_shop()
+    make_booking(shop.hassan, shop.chisel, "09:30", "10:30")
+    id = shop.amina.send(reserving(shop.pen, "10:00", "11:00"))
+    swapping = Edit.of(planned(shop.pen, "10:00", "11:00"), planned(shop.blaster, "10:00", "11:00"))
+    expect shop.amina.send(Server.bookings.change(id, swapping)) fails e
+      and e.message.starts_with("There isn't enough air.")
+    expect booked(shop)[1] == "amina Pen 10:00–11:00"
   })
 }

@@ -1,6 +1,6 @@
 // The workshop that most scenes begin with. It's just after 09:00 on a Monday, and the compressor
 // supplies 100 L/min, runs for up to 2 hours, and then rests for 30 minutes.
-import calls { Edit, ExportCall }
+import calls { Edit, ExportCall, Seen }
 import time { Date }
 import server/scenarios { TestClient }
 import ../share/limits { usual }
@@ -52,12 +52,12 @@ pub fn add_tool(owner: TestClient, name: Str, draw: Int) -> Text {
   owner.send(Server.tools.add(ToolDetails { name, purpose: "", draw }))
 }
 
-pub fn plan(tool_id: Str, from: Str, until: Str, day: Date = monday) -> Plan {
+pub fn planned(tool_id: Str, from: Str, until: Str, day: Date = monday) -> Plan {
   Plan { tool_id, day, from: clock(from), until: clock(until) }
 }
 
 pub fn reserving(tool_id: Str, from: Str, until: Str, day: Date = monday) -> ExportCall<Text> {
-  Server.bookings.reserve(plan(tool_id, from, until, day))
+  Server.bookings.reserve(planned(tool_id, from, until, day))
 }
 
 pub fn make_booking(person: TestClient, tool_id: Str, from: Str, until: Str, day: Date = monday) {
@@ -71,4 +71,8 @@ pub fn entries_for(person: TestClient, day: Date = monday) -> List<Entry> {
 // Gives a line such as "amina Pen 10:00–11:00" for each booking.
 pub fn booked(shop: Shop, day: Date = monday) -> List<Text> {
   entries_for(shop.owner, day).map(it => "{it.preparator} {it.tool} {it.stint.span.text()}")
+}
+
+pub fn seen(entry: Entry) -> Seen<bookings.Slot> {
+  Seen.of(bookings.Slot { id: entry.id, tool_id: entry.stint.tool_id, span: entry.stint.span })
 }

@@ -13,7 +13,14 @@ import ./tools { Tool }
 import ./wall_clock
 
 // A booking, as it's shown.
-pub data Entry { key id: Text, stint: Stint, preparator: Text, tool: Text, specimen: Remark }
+pub data Entry {
+  key id: Text,
+  stint: Stint,
+  preparator: Text,
+  tool: Text,
+  specimen: Remark,
+  actions: List<access.BookingAction>,
+}
 
 // One day of the book. `entries` is in order of starting, and includes those on other days that
 // could share a run with this one's.
@@ -40,17 +47,18 @@ export query of_day(user: User, db: State, moment: Now, asked_for: Date?) -> She
     compressor,
     hours: db.hours,
     tools: tools.all(db),
-    entries: entries(db, nearby),
+    entries: entries(db, user, now, nearby),
   }
 }
 
-fn entries(db: State, bookings: [(Text, Booking)]) -> List<Entry> {
+fn entries(db: State, user: User, now: Minute, bookings: [(Text, Booking)]) -> List<Entry> {
   unsorted = bookings.map(((id, booking)) => Entry {
     id,
     stint: booking.stint,
     preparator: account.name_of(db, booking.stint.preparator_id),
     tool: db.tools.get(booking.stint.tool_id)?.name else panic("tools are never removed"),
     specimen: booking.specimen,
+    actions: access.actions_on(user, booking, now),
   })
 
   unsorted.sorted_by(entry => entry.stint.span.start)

@@ -87,6 +87,13 @@ pub State is saved_state.Stored {
     kept_names = tx.keeps_rule("nobody books in someone else's name", in_own_name)
     proved require kept_names
 
+    only_own =
+      bookings.all_old_rows(before.bookings, booking => booking.stint.preparator_id == tx.user_id)
+    tx.guard_rule(
+      "only staff can touch someone else's booking",
+      only_own or tx.role >= Role.foreman.rank(),
+    )
+
     now = wall_clock.minute_at(tx.now)
     tx.guard_rule(
       "there's always enough air, and no run is too long",

@@ -60,6 +60,14 @@ test "nobody books in someone else's name" {
     == "nobody books in someone else's name"
 }
 
+test "only staff can touch someone else's booking" {
+  rule = "only staff can touch someone else's booking"
+  expect verdict("ann", db => db.bookings.remove("coming")) == "ok"
+  expect verdict("bo", :foreman, db => db.bookings.remove("coming")) == "ok"
+  expect verdict("bo", db => db.bookings.remove("coming")) == rule
+  expect verdict_on_saving("coming", booking("bo", 50, "14:00", "15:30")) == rule
+}
+
 test "no booking can overdraw the air or make a run too long" {
   expect verdict_on_saving("new", booking("bo", 30, "15:00", "16:00")) == "ok"
   expect verdict_on_saving("new", booking("bo", 70, "15:00", "16:00")) == limits_rule

@@ -6,7 +6,7 @@ import ../../share/minutes { day_of }
 import ../../share/plan { Plan }
 import ../../src/account
 import ../../src/sheets { Sheet }
-import ./booking_dialog { NewBookingDialog }
+import ./booking_dialog { ChangeBookingDialog, NewBookingDialog }
 import ./day { day_text, first_suggestion, openings_of }
 import ./day_figures { DayFigures }
 import ./layout { Shell }
@@ -31,6 +31,7 @@ view BookScreen(day: Date? = none) at "/" in Shell {
 
 view DaySheet(sheet: Sheet) {
   var suggested: Plan? = none
+  var changing_id: Text? = none
   live found = openings_of(sheet)
 
   fn suggest(opening: Opening) { @suggested = Plan(opening.tool_id, opening.span) }
@@ -53,13 +54,16 @@ view DaySheet(sheet: Sheet) {
   <div class="columns">
     <section class="wide">
       <h2>"Runs and bookings"</h2>
-      <RunList sheet={sheet}/>
+      <RunList sheet={sheet} on.change={@changing_id = value}/>
     </section>
     <section>
       <h2>"Room to work"</h2>
       <RoomFinder sheet={sheet} found={@found} on.pick={suggest(value)}/>
     </section>
   </div>
+  if sheet.entries.first_where(it => it.id == @changing_id) is some(entry) {
+    <ChangeBookingDialog sheet={sheet} entry={entry} on.close={@changing_id = none}/>
+  }
   if @suggested is some(plan) {
     <NewBookingDialog sheet={sheet} suggested={plan} on.close={@suggested = none}/>
   }

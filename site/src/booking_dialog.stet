@@ -1,11 +1,12 @@
-// The form for a booking. It says whether the plan fits while it's being chosen.
+// The forms for a booking. They say whether the plan fits while it's being chosen.
 import editing { Draft }
 import widgets/dialog { Dialog }
 import widgets/toasts
+import ../../share/air { Stint }
 import ../../share/minutes { length_text }
 import ../../share/plan { Plan }
 import ../../src/bookings
-import ../../src/sheets { Sheet }
+import ../../src/sheets { Entry, Sheet }
 import ./form_fields { Field, TimeOptions }
 import ./forecast { Forecast, latest_end }
 
@@ -32,7 +33,30 @@ pub view NewBookingDialog(sheet: Sheet, suggested: Plan, on.close) {
   </Dialog>
 }
 
-view PlanFields(edit draft: Draft<Plan>, sheet: Sheet) {
+pub view ChangeBookingDialog(sheet: Sheet, entry: Entry, on.close) {
+  var draft = Draft.of(Plan(entry.stint.tool_id, entry.stint.span, entry.specimen))
+
+  <Dialog aria-label="Change your booking" class="booking-dialog" on.close={on.close()}>
+    <form
+      edits={edit @draft}
+      key={entry.id}
+      on.submit={
+        await Server.bookings.change(entry.id, form)
+        await on.close()
+      }
+    >
+      <h2>"Change your booking"</h2>
+      <PlanFields draft={edit @draft} sheet={sheet} replacing={entry.stint}/>
+      <footer>
+        <button type="button" on.click={on.close()}>"Close"</button>
+        <button class="primary">"Save"</button>
+      </footer>
+    </form>
+  </Dialog>
+}
+
+view PlanFields(edit draft: Draft<Plan>, sheet: Sheet, replacing: Stint? = none) {
+  live has_begun = replacing is some(stint) and stint.span.start <= sheet.now
   live day = @draft.day.value() else sheet.day
   live fetched = Server.sheets.of_day(@day)
   live sheet_of_day = if @day == sheet.day { some(sheet) } else { @fetched else none }
@@ -43,16 +67,19 @@ view PlanFields(edit draft: Draft<Plan>, sheet: Sheet) {
 
   <label>
     "Tool"
-    <select value={edit @draft.tool_id}>
+    <select value={edit @draft.tool_id} disabled={@has_begun}>
       for tool in sheet.tools {
         <option value={tool.id}>"{tool.details.name} · {tool.details.draw} L/min"</option>
       }
     </select>
   </label>
   <div class="when">
-    <Field label="Day" type="date" value={edit @draft.day} required/>
+    <Field label="Day" type="date" value={edit @draft.day} disabled={@has_begun} required/>
     <label>
-      "From" <select value={edit @draft.from}><TimeOptions first={@first} last={@last}/></select>
+      "From"
+      <select value={edit @draft.from} disabled={@has_begun}>
+        <TimeOptions first={@first} last={@last}/>
+      </select>
     </label>
     <label>
       "Until" <select value={edit @draft.until}><TimeOptions first={@first} last={@last}/></select>
@@ -67,7 +94,7 @@ view PlanFields(edit draft: Draft<Plan>, sheet: Sheet) {
     }
     if @sheet_of_day is some(shown)
         and @draft.value() is some(plan)
-        and latest_end(shown, plan) is some(end) {
+        and latest_end(shown, plan, replacing) is some(end) {
       <button type="button" class="small" on.click={@draft.until.set(end)}>
         "As long as fits"
       </button>
@@ -80,7 +107,7 @@ view PlanFields(edit draft: Draft<Plan>, sheet: Sheet) {
   />
   <div role="status">
     if @sheet_of_day is some(shown) and @draft.value() is some(plan) {
-      <Forecast sheet={shown} plan={plan}/>
+      <Forecast sheet={shown} plan={plan} replacing={replacing}/>
     }
   </div>
 }

@@ -20,25 +20,25 @@ fn stint_for(sheet: Sheet, plan: Plan) -> Stint? {
 }
 
 // Gives how late the plan could go on from its start, or none if it can't start then.
-pub fn latest_end(sheet: Sheet, plan: Plan) -> ClockTime? {
+pub fn latest_end(sheet: Sheet, plan: Plan, replacing: Stint?) -> ClockTime? {
   schedule = schedule_of(sheet)
   var latest: ClockTime? = none
   for until in plan.from + mark..=day_length by mark {
-    if schedule.refusal(try stint_for(sheet, Plan { ..plan, until })) is not none { break }
-    latest = until
+    wanted = try stint_for(sheet, Plan { ..plan, until })
+    if schedule.refusal(wanted, replacing) is none { latest = until }
   }
 
   latest
 }
 
-pub view Forecast(sheet: Sheet, plan: Plan) {
+pub view Forecast(sheet: Sheet, plan: Plan, replacing: Stint?) {
   live schedule = schedule_of(sheet)
 
   if stint_for(sheet, plan) is some(wanted) {
-    if @schedule.refusal(wanted) is some(refusal) {
+    if @schedule.refusal(wanted, replacing) is some(refusal) {
       <Misfit reason={@schedule.explain(refusal)}/>
     } else {
-      <Fit schedule={@schedule} others={@schedule.stints} wanted={wanted}/>
+      <Fit schedule={@schedule} others={@schedule.without(replacing)} wanted={wanted}/>
     }
   } else {
     <Misfit reason={out_of_order}/>

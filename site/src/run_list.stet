@@ -4,15 +4,18 @@ import ../../share/air { peak }
 import ../../share/minutes { length_text, Span, time_text }
 import ../../src/sheets { Entry, Sheet }
 import ./day { runs_of, stints_of }
+import ./entry_actions { EntryActions }
 
-pub view RunList(sheet: Sheet) {
+pub view RunList(sheet: Sheet, on.change: Text) {
   live day_runs = runs_of(sheet)
 
   if @day_runs.is_empty() { <p class="empty">"Nobody has booked on this day."</p> }
-  for run in @day_runs key run.start { <RunCard sheet={sheet} run={run}/> }
+  for run in @day_runs key run.start {
+    <RunCard sheet={sheet} run={run} on.change={on.change(value)}/>
+  }
 }
 
-view RunCard(sheet: Sheet, run: Span) {
+view RunCard(sheet: Sheet, run: Span, on.change: Text) {
   live compressor = sheet.compressor
   live highest = peak(stints_of(sheet), run)
 
@@ -25,13 +28,17 @@ view RunCard(sheet: Sheet, run: Span) {
       <span class="badge">"up to {@highest.draw} L/min"</span>
     </header>
     <ul class="list" tabindex="-1">
-      for entry in sheet.entries if run.covers(entry.stint.span) { <EntryRow entry={entry}/> }
+      for entry in sheet.entries if run.covers(entry.stint.span) {
+        <EntryRow entry={entry}>
+          <EntryActions entry={entry} now={sheet.now} on.change={on.change(value)}/>
+        </EntryRow>
+      }
     </ul>
     <footer>"Then it rests until {time_text(run.end + @compressor.rest)}"</footer>
   </article>
 }
 
-view EntryRow(entry: Entry) {
+view EntryRow(entry: Entry, children: view()) {
   <li class="entry">
     <Avatar name={entry.preparator}/>
     <div>
@@ -41,5 +48,6 @@ view EntryRow(entry: Entry) {
         if not entry.specimen.is_blank() { " · {entry.specimen}" }
       </small>
     </div>
+    children()
   </li>
 }

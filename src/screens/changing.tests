@@ -1,0 +1,69 @@
+// These scenes change, cancel and finish bookings through the page.
+import calls { Edit }
+import test_tabs { css }
+import server/scenarios { wait }
+import ../bookings
+import ../fixtures { booked, busy_shop, entries_for, planned }
+import ../main { play }
+import ./booking { forecast }
+
+with scenarios, test_tabs
+
+test "a preparator moves a booking, which doesn't get in its own way" {
+  play(() => {
+    shop = busy_shop()
+    tab = shop.hassan.open_tab("/")
+    expect not tab.is_visible("Change Chisel 10:00–11:00")
+    tab.click("Change Blaster 14:00–15:00")
+    tab.type("From", "14:30")
+    tab.click("As long as fits")
+    expect forecast(tab) == ["It fits, in a run 14:30–16:30.", "70 of 100 L/min", "2 h of 2 h"]
+    tab.click("Save")
+    expect booked(shop).last() == "hassan Blaster 14:30–16:30" and tab.count(css("dialog")) == 0
+  })
+}
+
+test "cancelling a booking can split its run in two" {
+  play(() => {
+    tab = busy_shop().hassan.open_tab("/")
+    tab.click("Cancel Pen 10:30–11:15")
+    tab.click("Keep it")
+    expect tab.count(css(".run-card")) == 2
+    tab.click("Cancel Pen 10:30–11:15")
+    tab.click("Cancel it")
+    expect tab.texts(css(".run-card h3"))
+      == ["Run 10:00–11:00", "Run 11:30–11:45", "Run 14:00–15:00"]
+  })
+}
+
+test "a booking that's under way can be made longer, or finished early" {
+  play(() => {
+    shop = busy_shop()
+    wait(72m)
+    tab = shop.amina.open_tab("/")
+    expect tab.is_visible("Under way") and not tab.is_visible("Cancel Chisel 10:00–11:00")
+    tab.click("Change Chisel 10:00–11:00")
+    expect tab.is_disabled("Tool") and tab.is_disabled("From")
+    tab.click("As long as fits")
+    tab.click("Save")
+    tab.click("Finish Chisel 10:00–11:30")
+    tab.click("Finish")
+    expect booked(shop)[0] == "amina Chisel 10:00–10:15"
+  })
+}
+
+test "a change doesn't overwrite one that was made on another device" {
+  play(() => {
+    shop = busy_shop()
+    tab = shop.hassan.open_tab("/")
+    tab.click("Change Blaster 14:00–15:00")
+    tab.type("Until", "15:30")
+    elsewhere =
+      Edit.of(planned(shop.blaster, "14:00", "15:00"), planned(shop.blaster, "14:00", "14:30"))
+    _ = shop.hassan.send(Server.bookings.change(entries_for(shop.hassan)[3].id, elsewhere))
+    wait(3s)
+    tab.click("Save")
+    expect tab.has_text(css("dialog"), "while you were editing")
+    expect booked(shop).last() == "hassan Blaster 14:00–14:30"
+  })
+}
