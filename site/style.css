@@ -70,3 +70,7 @@ form[aria-busy=true] .misfit { visibility: hidden }
 
 /* The server's refusal would only repeat the forecast. */
 form:has(.misfit) .form-error { display: none }
+
+.notice { display: flex; align-items: center; justify-content: space-between; gap: 1rem }
+.notice p { margin: 0 }
+.notice button { flex: none }

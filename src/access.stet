@@ -1,10 +1,11 @@
 // Who may do what. Queries and mutations ask these functions, and don't test the user themselves.
 import calls
 import server/backend { User }
+import server/private_rows { Private }
 import ../share/minutes { Minute, Span, Stage }
 import ./book
 import ./roles { Role }
-import ./state { Booking, State }
+import ./state { Booking, Notice, State }
 
 pub fn is_staff(user: User) -> Bool { user.role >= Role.foreman.rank() }
 pub fn is_owner(user: User) -> Bool { user.role >= Role.owner.rank() }
@@ -49,4 +50,17 @@ pub fn booking(db: State, user: User, id: Str, action: BookingAction, now: Minut
   saved = db.bookings.get(id) else fail calls.not_found("That booking has been cancelled.")
   if refusal_for(user, saved, action, now) is some(reason) { fail calls.forbidden(reason) }
   saved
+}
+
+// Gives the user's notices, each with its booking's id.
+pub fn own_notices(db: State, user: User) -> List<(Text, Notice)> {
+  rows = db.notices.all().under(user.id).to_list()
+  rows.filter_map(((key, stored)) => some((key.1, try own_notice(user, stored))))
+}
+
+// This is the only function that can look inside a notice (main.stet).
+pub fn own_notice(user: User, stored: Private<Notice>) -> Notice? {
+  claim if result is not none { stored.owner == user.id }
+
+  stored.read(private_rows.read_as(user.id))
 }

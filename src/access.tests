@@ -1,12 +1,12 @@
 import calls { Edit, Seen }
 import server/access_test { Customer }
-import server/scenarios { anonymous }
+import server/scenarios { TestClient, anonymous }
 import server/two_worlds
 import ../share/limits { usual }
 import ../share/minutes { between, tuesday }
 import ./account { joined, signed_in }
 import ./bookings
-import ./fixtures { add_tool, make_booking, reserving }
+import ./fixtures { add_tool, make_booking, planned, reserving }
 import ./main { play }
 import ./people { invited }
 import ./workshop
@@ -55,16 +55,8 @@ fn set_up_users(name: Str) -> Customer {
     (invited("foreman-{name}", :foreman), invited("left-{name}", :foreman))
   saved = owner.send(Server.workshop.setup()).compressor
   _ = owner.send(Server.workshop.set_compressor(Edit.of(saved, usual)))
-  tool = add_tool(owner, "Pen {name.size}", 30)
-  for (from, until) in [("09:00", "09:30"), ("12:00", "13:00")] {
-    id = user.send(reserving(tool, from, until))
-    slot = Seen.of(bookings.Slot { id, tool_id: tool, span: between(from, until) })
-    user.send(
-      if from == "09:00" { Server.bookings.finish(slot) } else { Server.bookings.cancel(slot) }
-    )
-  }
-
-  make_booking(user, tool, "10:00", "11:00", tuesday)
+  tool = add_tool(owner, "Pen of {name}", 30)
+  use_the_book(user, owner, tool)
   make_booking(leaver, tool, "14:00", "15:00", tuesday)
   Customer {
     people: [user],
@@ -77,4 +69,19 @@ fn set_up_users(name: Str) -> Customer {
     refused: [(signed_out, "/_calls/account/viewer"), (foreman, only_for_owners)],
     leavers: [(leaver, owner.new_call(Server.people.set_disabled(leaver_id, true)))],
   }
+}
+
+// Gives the test a working example of each call about a booking, and leaves the user with a notice.
+fn use_the_book(user: TestClient, owner: TestClient, tool: Str) {
+  kept = reserve_slot(user, tool, "16:00", "17:00")
+  shorter = Edit.of(planned(tool, "16:00", "17:00"), planned(tool, "16:00", "16:30"))
+  _ = user.send(Server.bookings.change(kept.value.id, shorter))
+  user.send(Server.bookings.finish(reserve_slot(user, tool, "09:00", "09:30")))
+  user.send(Server.bookings.cancel(reserve_slot(user, tool, "12:00", "13:00")))
+  owner.send(Server.bookings.cancel(reserve_slot(user, tool, "12:00", "13:00")))
+}
+
+fn reserve_slot(user: TestClient, tool_id: Str, from: Str, until: Str) -> Seen<bookings.Slot> {
+  id = user.send(reserving(tool_id, from, until))
+  Seen.of(bookings.Slot { id, tool_id, span: between(from, until) })
 }

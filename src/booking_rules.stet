@@ -41,3 +41,12 @@ pub fn keeps_the_past(before: State, after: State, now: Minute) -> Bool {
     (saved?.stint.span.start else now) >= last_mark(now)
   })
 }
+
+pub fn tells_of_losses(before: State, after: State, user_id: Str) -> Bool {
+  after.bookings.all_changes(before.bookings, (id, previous, saved) => {
+    held = previous?.stint else return true
+    held.preparator_id == user_id
+      or saved?.stint.span == held.span
+      or after.notices.has((held.preparator_id, id))
+  })
+}

@@ -8,6 +8,7 @@ import ../share/plan { out_of_order, Plan }
 import ../share/schedule { Schedule }
 import ./access
 import ./book
+import ./notices { Cause }
 import ./state { Booking, State }
 import ./wall_clock
 
@@ -44,6 +45,18 @@ export mutation cancel(user: User, edit db: State, edit tx: Tx, seen: Seen<Slot>
   saved = access.booking(db, user, id, :cancel, wall_clock.minute_at(tx.now))
   seen.check_unchanged(Slot(id, saved))
   db.bookings.remove(id)
+  notices.send(edit db, tx, id, saved, :cancelled)
+}
+
+// Cancels each booking that hasn't begun and that `is_affected`. This is for staff.
+pub fn cancel_coming(edit db: State, tx: Tx, cause: Cause, is_affected: fn(Stint) -> Bool) {
+  now = wall_clock.minute_at(tx.now)
+  for (id, saved) in book.unfinished(db, now) {
+    if saved.stint.span.stage(now) is :coming and is_affected(saved.stint) {
+      db.bookings.remove(id)
+      notices.send(edit db, tx, id, saved, cause)
+    }
+  }
 }
 
 // Ends a booking at the next mark. The time that was worked stays, since the compressor did run.
@@ -53,7 +66,9 @@ export mutation finish(user: User, edit db: State, edit tx: Tx, seen: Seen<Slot>
   seen.check_unchanged(Slot(id, saved))
   var shortened = saved
   shortened.stint.span.end = last_mark(now) + mark
+  if shortened == saved { return }
   db.bookings.put(id, shortened)
+  notices.send(edit db, tx, id, saved, :cut_short)
 }
 
 // Gives the caller's booking for this plan, or fails with the reason that they can't have it.

@@ -56,7 +56,7 @@ fn entries(db: State, user: User, now: Minute, bookings: [(Text, Booking)]) -> L
     id,
     stint: booking.stint,
     preparator: account.name_of(db, booking.stint.preparator_id),
-    tool: db.tools.get(booking.stint.tool_id)?.name else panic("tools are never removed"),
+    tool: tools.name_of(db, booking.stint.tool_id),
     specimen: booking.specimen,
     actions: access.actions_on(user, booking, now),
   })

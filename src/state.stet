@@ -1,11 +1,12 @@
 // What the server saves, and the rules that it follows. Rows are held in memory, and each change is
 // synced to a log on disk before the reply is sent.
 import server/members
+import server/private_rows { Private }
 import server/saved_state
 import server/store
 import ../share/air { Stint }
 import ../share/compressor { Compressor, Flow }
-import ../share/minutes { day_length, Minute }
+import ../share/minutes { day_length, Minute, Span }
 import ../share/plan { Remark }
 import ../share/schedule { Hours }
 import ./booking_rules
@@ -30,6 +31,9 @@ pub BookingIndexes is store.Indexes<Text, Booking> {
   fn add_keys(edit self, _id: Text, booking: Booking) { @end.add(booking.stint.span.end) }
 }
 
+pub type Cause = cancelled | cut_short | tool_withdrawn
+pub data Notice { cause: Cause, by_id: Text, tool_id: Text, span: Span }
+
 pub type State {
   // By user id. Show these to others, and not email addresses.
   pub names: store.Table<Text, UserName> = store.Table(),
@@ -37,6 +41,9 @@ pub type State {
   pub hours: Hours = Hours { opens: 8 * 60, closes: 18 * 60 },
   pub tools: store.Table<Text, Tool> = store.Table(),  // by id
   pub bookings: store.Table<Text, Booking, store.InMemory, BookingIndexes> = store.Table(),
+
+  // By the id of the person who is told, and then the booking's.
+  pub notices: store.Table<(Text, Text), Private<Notice>> = store.Table(),
 }
 
 pub State is store.Tables
@@ -63,7 +70,7 @@ pub State is saved_state.Stored {
   // nothing is saved. state.tests breaks each one on purpose.
   fn rules(before: State, after: State, edit tx: saved_state.Tx) {
     // A new table won't compile until it's listed here. Give it a rule, or write `name: _`.
-    State { names, compressor, hours, tools, bookings } = after
+    State { names, compressor, hours, tools, bookings, notices } = after
 
     only_own_name = names.all_changes(before.names, (member_id, _, _) => member_id == tx.user_id)
     tx.guard_rule(
@@ -93,6 +100,14 @@ pub State is saved_state.Stored {
       "only staff can touch someone else's booking",
       only_own or tx.role >= Role.foreman.rank(),
     )
+
+    tx.guard_rule(
+      "whoever loses time to another is told",
+      booking_rules.tells_of_losses(before, after, tx.user_id),
+    )
+    dismisses_own =
+      notices.all_changes(before.notices, (key, _, kept) => kept is not none or key.0 == tx.user_id)
+    tx.guard_rule("only the person who is told can dismiss a notice", dismisses_own)
 
     now = wall_clock.minute_at(tx.now)
     tx.guard_rule(

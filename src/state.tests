@@ -22,6 +22,7 @@ fn sample() -> State {
   db.bookings.put("over", booking("ann", 70, "08:00", "09:00"))
   db.bookings.put("begun", booking("ann", 30, "09:30", "10:30"))
   db.bookings.put("coming", booking("ann", 50, "14:00", "15:30"))
+  tell_ann(edit db, "gone")
   db
 }
 
@@ -60,11 +61,29 @@ test "nobody books in someone else's name" {
     == "nobody books in someone else's name"
 }
 
+fn tell_ann(edit db: State, booking_id: Str) {
+  notice = Notice { cause: :cancelled, by_id: "bo", tool_id: "50", span: between("14:00", "15:30") }
+  db.notices.put(("ann", booking_id), Private("ann", notice))
+}
+
+fn cancel_and_tell_ann(edit db: State) {
+  db.bookings.remove("coming")
+  tell_ann(edit db, "coming")
+}
+
+test "whoever loses time to another is told, and only they can dismiss that" {
+  expect verdict("bo", :foreman, db => db.bookings.remove("coming"))
+    == "whoever loses time to another is told"
+  expect verdict("ann", db => db.notices.remove(("ann", "gone"))) == "ok"
+  expect verdict("bo", :owner, db => db.notices.remove(("ann", "gone")))
+    == "only the person who is told can dismiss a notice"
+}
+
 test "only staff can touch someone else's booking" {
   rule = "only staff can touch someone else's booking"
   expect verdict("ann", db => db.bookings.remove("coming")) == "ok"
-  expect verdict("bo", :foreman, db => db.bookings.remove("coming")) == "ok"
-  expect verdict("bo", db => db.bookings.remove("coming")) == rule
+  expect verdict("bo", :foreman, cancel_and_tell_ann) == "ok"
+  expect verdict("bo", cancel_and_tell_ann) == rule
   expect verdict_on_saving("coming", booking("bo", 50, "14:00", "15:30")) == rule
 }
 

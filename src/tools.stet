@@ -14,6 +14,10 @@ fn shown(id: Str, saved: state.Tool) -> Tool {
   Tool { id, details: ToolDetails { name: saved.name, purpose: saved.purpose, draw: saved.draw } }
 }
 
+pub fn name_of(db: State, id: Str) -> Text {
+  db.tools.get(id)?.name else panic("tools are never removed")
+}
+
 // Gives the tools in the order that they were added.
 pub fn all(db: State) -> List<Tool> { db.tools.all().map(row => shown(row.key(), row.value())) }
 

@@ -10,6 +10,7 @@ import ./booking_dialog { ChangeBookingDialog, NewBookingDialog }
 import ./day { day_text, first_suggestion, openings_of }
 import ./day_figures { DayFigures }
 import ./layout { Shell }
+import ./notice_board { NoticeBoard }
 import ./openings { Opening }
 import ./room_finder { RoomFinder }
 import ./run_list { RunList }
@@ -21,6 +22,7 @@ view BookScreen(day: Date? = none) at "/" in Shell {
   live viewer = await Server.account.viewer()
 
   <main class="flow book">
+    <NoticeBoard/>
     if @sheet is some(sheet) and not sheet.tools.is_empty() {
       <DaySheet sheet={sheet}/>
     } else {
