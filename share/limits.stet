@@ -1,7 +1,7 @@
 // The compressor's two limits: the air that it supplies, and how long it can run.
 import ./air { air_in_use, peak, Peak, Stint }
 import ./compressor { Compressor }
-import ./minutes { Span }
+import ./minutes { length_text, Span, time_text }
 import ./runs { is_unbroken, runs }
 
 pub spec fn has_enough_air(stints: [Stint], compressor: Compressor, during: Span) -> Bool {
@@ -31,6 +31,17 @@ pub fn strain(stints: [Stint], compressor: Compressor, during: Span) -> Strain? 
   too_long = runs(stints, compressor.rest)
     .first_where(run => run.overlaps(during) and run.length() > compressor.longest_run)
   :run_too_long(try too_long)
+}
+
+pub fn Strain.explain(self, compressor: Compressor) -> Text {
+  Compressor { supply, longest_run, rest } = compressor
+  match self {
+    :short_of_air(highest) => "There isn't enough air. At {time_text(highest.at)} the tools would draw {highest.draw} L/min, "
+      + "and the supply is {supply}."
+    :run_too_long(run) =>
+      "The compressor would run {run.text()} without its {length_text(rest)} rest. "
+        + "That's {length_text(run.length())}, and its limit is {length_text(longest_run)}."
+  }
 }
 
 // A new stint is only tested for its own time. This shows that it can't do harm at any other.

@@ -48,6 +48,17 @@ pub fn day_of(minute: Minute) -> Date { Date.from_day_number(minute.floor_div(da
 // Gives the latest mark that isn't after `minute`.
 pub fn last_mark(minute: Minute) -> Minute { minute - minute.floor_mod(mark) }
 
+const weekdays: [Str] = [
+  "Monday", "Tuesday", "Wednesday", "Thursday", "Friday", "Saturday", "Sunday",
+]
+
+pub fn weekday_text(day: Date) -> Str { weekdays[day.weekday() - 1] }
+
+// Writes a date as in "Monday 1 March".
+pub fn day_text(day: Date) -> Text {
+  "{weekday_text(day)} {day.day} {time.month_names[day.month - 1]}"
+}
+
 // Writes minutes since midnight as in "09:05".
 pub fn clock_text(since_midnight: Int) -> Text {
   "{(since_midnight / 60).zero_pad(2)}:{(since_midnight % 60).zero_pad(2)}"

@@ -4,9 +4,7 @@ import json { Json }
 import ./air { Stint }
 import ./compressor { Compressor }
 import ./limits { is_within_limits, strain, Strain }
-import ./minutes {
-  clock_text, ClockTime, day_length, last_mark, length_text, Minute, Span, time_text,
-}
+import ./minutes { clock_text, ClockTime, day_length, last_mark, Minute, Span, time_text }
 
 pub const days_ahead = 90
 
@@ -92,7 +90,6 @@ pub fn double_booking(others: [Stint], wanted: Stint) -> Refusal? {
 }
 
 pub fn Schedule.explain(self, refusal: Refusal) -> Text {
-  Compressor { supply, longest_run, rest } = @compressor
   match refusal {
     :has_passed => "That time has passed. It's {time_text(@now)} at the workshop."
     :has_begun => "This booking has begun, so its tool and its start can't be changed."
@@ -100,11 +97,6 @@ pub fn Schedule.explain(self, refusal: Refusal) -> Text {
     :closed => "The workshop is only open {@hours.text()}."
     :tool_taken(span) => "Someone else has that tool {span.text()}."
     :already_working(span) => "You already have a booking {span.text()}."
-    :strained(:short_of_air(peak)) =>
-      "There isn't enough air. At {time_text(peak.at)} the tools would draw {peak.draw} L/min, "
-        + "and the supply is {supply}."
-    :strained(:run_too_long(run)) =>
-      "The compressor would run {run.text()} without its {length_text(rest)} rest. "
-        + "That's {length_text(run.length())}, and its limit is {length_text(longest_run)}."
+    :strained(how) => how.explain(@compressor)
   }
 }

@@ -5,13 +5,18 @@ import server/private_rows { Private }
 import ../share/minutes { Minute, Span, Stage }
 import ./book
 import ./roles { Role }
-import ./state { Booking, Notice, State }
+import ./state { Booking, Notice, State, Tool }
 
 pub fn is_staff(user: User) -> Bool { user.role >= Role.foreman.rank() }
 pub fn is_owner(user: User) -> Bool { user.role >= Role.owner.rank() }
 
 pub fn check_owner(user: User) {
   if not is_owner(user) { fail calls.forbidden("Only the owner can change that.") }
+}
+
+pub fn tool_to_change(db: State, user: User, id: Str) -> Tool {
+  check_owner(user)
+  db.tools.get(id) else fail calls.not_found("There's no such tool.")
 }
 
 // Everyone who is signed in may read the whole book.

@@ -50,3 +50,19 @@ pub fn tells_of_losses(before: State, after: State, user_id: Str) -> Bool {
       or after.notices.has((held.preparator_id, id))
   })
 }
+
+// A tool is never removed, since past bookings name it.
+pub fn agrees_with_tools(before: State, after: State, now: Minute) -> Bool {
+  bookings_agree = after.bookings.all_changes(
+    before.bookings,
+    (_, _, saved) => agrees(after, saved else return true),
+  )
+  bookings_agree and after.tools.all_changes(before.tools, (_, _, tool) => {
+    tool is not none and book.unfinished(after, now).all(((_, booking)) => agrees(after, booking))
+  })
+}
+
+fn agrees(db: State, booking: Booking) -> Bool {
+  tool = db.tools.get(booking.stint.tool_id) else return false
+  tool.is_in_service and tool.draw == booking.stint.draw
+}

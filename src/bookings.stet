@@ -3,10 +3,11 @@
 import calls { Edit, Seen }
 import server/backend { Tx, User }
 import ../share/air { Stint }
-import ../share/minutes { last_mark, mark, Span }
+import ../share/minutes { day_of, day_text, last_mark, mark, Minute, Span }
 import ../share/plan { out_of_order, Plan }
 import ../share/schedule { Schedule }
 import ./access
+import ./account
 import ./book
 import ./notices { Cause }
 import ./state { Booking, State }
@@ -71,11 +72,25 @@ export mutation finish(user: User, edit db: State, edit tx: Tx, seen: Seen<Slot>
   notices.send(edit db, tx, id, saved, :cut_short)
 }
 
+// Refuses an owner's change, naming the first booking in its way, unless all of them still fit.
+pub fn check_all_fit(db: State, now: Minute) {
+  compressor = db.compressor else return
+  for (_, saved) in book.unfinished(db, now) {
+    strain = book.strain_on(db, saved, compressor, now) else continue
+    (who, span) = (account.name_of(db, saved.stint.preparator_id), saved.stint.span)
+    fail calls.invalid(
+      "{who}'s booking on {day_text(day_of(span.start))}, {span.text()}, would no longer fit. "
+        + "{strain.explain(compressor)} Cancel it or have it moved first."
+    )
+  }
+}
+
 // Gives the caller's booking for this plan, or fails with the reason that they can't have it.
 fn checked_booking(db: State, tx: Tx, plan: Plan, replacing: Stint? = none) -> Booking {
   compressor =
     db.compressor else fail calls.invalid("The owner hasn't entered the compressor's figures yet.")
   tool = db.tools.get(plan.tool_id) else fail calls.not_found("There's no such tool.")
+  if not tool.is_in_service { fail calls.invalid("{tool.name} is out of service.") }
   span = plan.span() else fail calls.invalid(out_of_order)
   wanted = Stint { preparator_id: tx.user_id, tool_id: plan.tool_id, span, draw: tool.draw }
   schedule = Schedule {

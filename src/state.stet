@@ -21,7 +21,7 @@ pub type ToolName = Text
   where not it.is_blank() and it.char_count() <= 40, "Enter a name of up to 40 characters."
 
 // One physical tool. A workshop with two of a kind lists each under its own name.
-pub data Tool { name: ToolName, purpose: Remark, draw: Flow }
+pub data Tool { name: ToolName, purpose: Remark, draw: Flow, is_in_service: Bool = true }
 
 pub data Booking { stint: Stint, specimen: Remark } where stint.span.length() <= day_length
 
@@ -117,6 +117,10 @@ pub State is saved_state.Stored {
     tx.guard_rule(
       "no tool or person is booked twice",
       booking_rules.books_nothing_twice(before, after),
+    )
+    tx.guard_rule(
+      "a booking agrees with its tool",
+      booking_rules.agrees_with_tools(before, after, now),
     )
     tx.guard_rule("the past isn't rewritten", booking_rules.keeps_the_past(before, after, now))
   }

@@ -110,6 +110,19 @@ test "no tool or person is booked twice" {
   expect verdict_on_saving("new", twice) == "no tool or person is booked twice"
 }
 
+test "a booking agrees with its tool" {
+  rule = "a booking agrees with its tool"
+  var understated = booking("bo", 70, "12:00", "13:00")
+  understated.stint.draw = 10
+  expect verdict_on_saving("new", each(understated, booking("bo", 99, "12:00", "13:00"))) == rule
+
+  tool = Tool { name: "Chisel", purpose: "", draw: 50 }
+  changed = each(Tool { ..tool, draw: 60 }, Tool { ..tool, is_in_service: false })
+  expect verdict("bo", :owner, db => db.tools.put("50", changed)) == rule
+  expect verdict("bo", :owner, db => db.tools.put("70", changed)) == "ok"
+  expect verdict("bo", :owner, db => db.tools.remove("70")) == rule
+}
+
 test "the past isn't rewritten" {
   expect verdict_on_saving("begun", booking("ann", 30, "09:30", "10:05")) == "ok"
   expect verdict_on_saving("begun", booking("ann", 30, "09:30", "10:00")) == past_rule

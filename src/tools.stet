@@ -1,17 +1,26 @@
 // The workshop's air tools. Everyone can see them, and the owner keeps the list.
-import calls
+import calls { Edit }
+import fields
 import unicode
 import server/backend { Tx, User }
 import ../share/compressor { Flow }
+import ../share/minutes { end_text, Minute }
 import ../share/plan { Remark }
 import ./access
+import ./account
+import ./book
+import ./bookings
 import ./state { State, ToolName }
+import ./wall_clock
 
 pub data ToolDetails { name: ToolName, purpose: Remark, draw: Flow }
-pub data Tool { key id: Text, details: ToolDetails }
+pub data Tool { key id: Text, details: ToolDetails, is_in_service: Bool }
+
+pub Tool is fields.Fields
 
 fn shown(id: Str, saved: state.Tool) -> Tool {
-  Tool { id, details: ToolDetails { name: saved.name, purpose: saved.purpose, draw: saved.draw } }
+  details = ToolDetails { name: saved.name, purpose: saved.purpose, draw: saved.draw }
+  Tool { id, details, is_in_service: saved.is_in_service }
 }
 
 pub fn name_of(db: State, id: Str) -> Text {
@@ -30,6 +39,59 @@ export mutation add(user: User, edit db: State, edit tx: Tx, details: ToolDetail
   ToolDetails { name, purpose, draw } = details
   db.tools.insert(id, state.Tool { name, purpose, draw })
   id
+}
+
+export mutation change(
+  user: User,
+  edit db: State,
+  edit tx: Tx,
+  id: Text,
+  edited: Edit<ToolDetails>,
+) -> ToolDetails {
+  saved = access.tool_to_change(db, user, id)
+  details = edited.over(shown(id, saved).details)
+  check_name_is_free(db, id, details.name)
+  ToolDetails { name, purpose, draw } = details
+  db.tools.put(id, state.Tool { ..saved, name, purpose, draw })
+  if draw != saved.draw { apply_draw(edit db, id, draw, wall_clock.minute_at(tx.now)) }
+  details
+}
+
+fn apply_draw(edit db: State, tool_id: Str, draw: Flow, now: Minute) {
+  check_is_idle(db, tool_id, now)
+  for (id, booking) in book.unfinished(db, now) {
+    if booking.stint.tool_id == tool_id {
+      _ = db.bookings.update(id, it => { it.stint.draw = draw })
+    }
+  }
+
+  bookings.check_all_fit(db, now)
+}
+
+export mutation set_in_service(
+  user: User,
+  edit db: State,
+  edit tx: Tx,
+  id: Text,
+  is_in_service: Bool,
+) {
+  saved = access.tool_to_change(db, user, id)
+  db.tools.put(id, state.Tool { ..saved, is_in_service })
+  if is_in_service { return }
+  check_is_idle(db, id, wall_clock.minute_at(tx.now))
+  bookings.cancel_coming(edit db, tx, :tool_withdrawn, stint => stint.tool_id == id)
+}
+
+fn check_is_idle(db: State, tool_id: Str, now: Minute) {
+  for (_, booking) in book.unfinished(db, now) {
+    stint = booking.stint
+    if stint.tool_id == tool_id and stint.span.has(now) {
+      fail calls.invalid(
+        "{account.name_of(db, stint.preparator_id)} is using it until {end_text(stint.span.end)}. "
+          + "Try again after that, or finish their booking early."
+      )
+    }
+  }
 }
 
 fn check_name_is_free(db: State, id: Str, name: Str) {

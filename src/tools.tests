@@ -1,15 +1,92 @@
-import server/scenarios
-import ./account { joined, signed_in }
+import test_tabs { css }
+import server/scenarios { TestClient, wait }
+import ./account { signed_in }
+import ./fixtures { booked, busy_shop, entries_for, make_booking, reserving }
 import ./main { play }
 
-test "only the owner adds a tool, and not under a name that's taken" with scenarios {
+with scenarios
+
+fn set_draw(person: TestClient, id: Str, draw: Flow) {
+  saved = (person.send(Server.tools.list()).first_where(tool => tool.id == id) else never).details
+  _ = person.send(Server.tools.change(id, Edit.of(saved, ToolDetails { ..saved, draw })))
+}
+
+test "only the owner keeps the tools, and no two have the same name" {
   play(() => {
-    (owner, amina) = (signed_in("owner"), joined("amina"))
-    pen = ToolDetails { name: "Fine pen", purpose: "Spines", draw: 30 }
-    expect amina.send(Server.tools.add(pen)) fails e and e.kind is :forbidden
-    _ = owner.send(Server.tools.add(pen))
-    expect owner.send(Server.tools.add(ToolDetails { ..pen, name: " fine PEN" })) fails e
+    shop = busy_shop()
+    fine = ToolDetails { name: "Fine pen", purpose: "Spines", draw: 30 }
+    expect shop.amina.send(Server.tools.add(fine)) fails e and e.kind is :forbidden
+    expect set_draw(shop.amina, shop.pen, 1) fails e and e.kind is :forbidden
+    expect shop.amina.send(Server.tools.set_in_service(shop.pen, false)) fails e
+      and e.kind is :forbidden
+
+    id = shop.owner.send(Server.tools.add(fine))
+    taken = ToolDetails { ..fine, name: " PEN" }
+    expect shop.owner.send(Server.tools.add(taken)) fails e
       and e.message.starts_with("Another tool has that name.")
-    expect amina.send(Server.tools.list()).map(tool => tool.details) == [pen]
+    expect shop.owner.send(Server.tools.change(id, Edit.of(fine, taken))) fails e
+      and e.message.starts_with("Another tool has that name.")
+    expect shop.amina.send(Server.tools.list()).last()?.details == fine
+  })
+}
+
+test "a new draw reaches the tool's coming bookings, unless they'd be short of air" {
+  play(() => {
+    shop = busy_shop()
+    expect set_draw(shop.owner, shop.pen, 51) fails e
+      and e.message.contains("At 10:30 the tools would draw 101 L/min")
+    set_draw(shop.owner, shop.pen, 50)
+    expect entries_for(shop.owner).map(entry => entry.stint.draw) == [50, 50, 20, 70]
+  })
+}
+
+test "a tool isn't changed under someone's hand, and its past bookings keep their draw" {
+  play(() => {
+    shop = busy_shop()
+    wait(100m)
+    in_use = "hassan is using it until 11:15. Try again after that, or finish their booking early."
+    expect set_draw(shop.owner, shop.pen, 10) fails e and e.message == in_use
+    expect shop.owner.send(Server.tools.set_in_service(shop.pen, false)) fails e
+      and e.message == in_use
+    wait(35m)
+    set_draw(shop.owner, shop.pen, 90)
+    expect entries_for(shop.owner)[1].stint.draw == 30
+  })
+}
+
+test "the owner adds a tool and corrects it" with test_tabs {
+  play(() => {
+    tab = signed_in("owner").open_tab("/workshop")
+    tab.click("Add a tool")
+    tab.type("Name", "Micro jack")
+    tab.type("Air draw", "250")
+    tab.click("Add")
+    tab.click("Manage Micro jack")
+    tab.click("Change")
+    tab.type("Good for (optional)", "Spines")
+    tab.type("Air draw", "25")
+    tab.click("Save")
+    expect tab.texts(css("tbody td"))[..4] == ["Micro jack", "Spines", "25 L/min", "In service"]
+  })
+}
+
+test "a tool that's out of service loses its bookings, and takes none until it's back"
+    with test_tabs {
+  play(() => {
+    shop = busy_shop()
+    tab = shop.owner.open_tab("/workshop")
+    tab.click("Manage Blaster")
+    tab.click("Take out of service")
+    tab.click("Take it out")
+    expect booked(shop).size == 3
+    expect shop.hassan.send(reserving(shop.blaster, "14:00", "15:00")) fails e
+      and e.message == "Blaster is out of service."
+    his_book = shop.hassan.open_tab("/")
+    expect his_book.has_text(css(".notice"), "14:00–15:00, since the tool is out of service.")
+    expect his_book.count(css(".lane.tool")) == 3
+
+    tab.click("Manage Blaster")
+    tab.click("Put back in service")
+    make_booking(shop.hassan, shop.blaster, "14:00", "15:00")
   })
 }

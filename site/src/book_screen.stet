@@ -2,12 +2,12 @@
 import icons { Icon }
 import router
 import time { Date }
-import ../../share/minutes { day_of }
+import ../../share/minutes { day_of, day_text }
 import ../../share/plan { Plan }
 import ../../src/account
 import ../../src/sheets { Sheet }
 import ./booking_dialog { ChangeBookingDialog, NewBookingDialog }
-import ./day { day_text, first_suggestion, openings_of }
+import ./day { first_suggestion, openings_of, usable_tools }
 import ./day_figures { DayFigures }
 import ./layout { Shell }
 import ./notice_board { NoticeBoard }
@@ -47,7 +47,11 @@ view DaySheet(sheet: Sheet) {
       </p>
     </hgroup>
     <DayPicker day={sheet.day}/>
-    <button class="primary" on.click={@suggested = first_suggestion(sheet, @found)}>
+    <button
+      class="primary"
+      disabled={usable_tools(sheet).is_empty()}
+      on.click={@suggested = first_suggestion(sheet, @found)}
+    >
       <Icon name={icons.plus}/>"Book a tool"
     </button>
   </header>

@@ -7,7 +7,7 @@ import ../../share/minutes { length_text }
 import ../../share/plan { Plan }
 import ../../src/bookings
 import ../../src/sheets { Entry, Sheet }
-import ./form_fields { Field, TimeOptions }
+import ./form_fields { DialogButtons, Field, TimeOptions, ToolOptions }
 import ./forecast { Forecast, latest_end }
 
 pub view NewBookingDialog(sheet: Sheet, suggested: Plan, on.close) {
@@ -25,10 +25,7 @@ pub view NewBookingDialog(sheet: Sheet, suggested: Plan, on.close) {
     >
       <h2>"Book a tool"</h2>
       <PlanFields draft={edit @draft} sheet={sheet}/>
-      <footer>
-        <button type="button" on.click={on.close()}>"Close"</button>
-        <button class="primary">"Book it"</button>
-      </footer>
+      <DialogButtons accept="Book it" on.close={on.close()}/>
     </form>
   </Dialog>
 }
@@ -47,10 +44,7 @@ pub view ChangeBookingDialog(sheet: Sheet, entry: Entry, on.close) {
     >
       <h2>"Change your booking"</h2>
       <PlanFields draft={edit @draft} sheet={sheet} replacing={entry.stint}/>
-      <footer>
-        <button type="button" on.click={on.close()}>"Close"</button>
-        <button class="primary">"Save"</button>
-      </footer>
+      <DialogButtons accept="Save" on.close={on.close()}/>
     </form>
   </Dialog>
 }
@@ -68,9 +62,7 @@ view PlanFields(edit draft: Draft<Plan>, sheet: Sheet, replacing: Stint? = none)
   <label>
     "Tool"
     <select value={edit @draft.tool_id} disabled={@has_begun}>
-      for tool in sheet.tools {
-        <option value={tool.id}>"{tool.details.name} · {tool.details.draw} L/min"</option>
-      }
+      <ToolOptions tools={sheet.tools}/>
     </select>
   </label>
   <div class="when">

@@ -1,15 +1,16 @@
 // What the page works out from a day's sheet.
-import locale
-import time { Date }
 import ../../share/air { Stint }
 import ../../share/minutes { day_of, Span, whole_day }
 import ../../share/plan { Plan }
 import ../../share/runs { runs }
 import ../../share/schedule { Hours, Schedule }
 import ../../src/sheets { Sheet }
+import ../../src/tools { Tool }
 import ./openings { Opening, openings }
 
 pub fn stints_of(sheet: Sheet) -> List<Stint> { sheet.entries.map(entry => entry.stint) }
+
+pub fn usable_tools(sheet: Sheet) -> List<Tool> { sheet.tools.filter(tool => tool.is_in_service) }
 
 pub fn schedule_of(sheet: Sheet) -> Schedule {
   Schedule {
@@ -27,9 +28,8 @@ pub fn runs_of(sheet: Sheet) -> List<Span> {
 
 pub fn openings_of(sheet: Sheet) -> List<Opening> {
   schedule = schedule_of(sheet)
-  sheet.tools.flat_map(
-    tool => openings(schedule, sheet.day, tool.id, tool.details.draw, sheet.viewer_id)
-  )
+  usable_tools(sheet)
+    .flat_map(tool => openings(schedule, sheet.day, tool.id, tool.details.draw, sheet.viewer_id))
 }
 
 // Gives a plan for the form to begin with. It's the earliest opening that's worth sitting down for,
@@ -46,7 +46,7 @@ pub fn first_suggestion(sheet: Sheet, found: [Opening]) -> Plan {
   Hours { opens, closes } = sheet.hours
   later_day = max(sheet.day, day_of(sheet.now))
   Plan {
-    tool_id: sheet.tools[0].id,
+    tool_id: usable_tools(sheet)[0].id,
     day: later_day.plus_days(1) else later_day,
     from: opens,
     until: min(opens + 60, closes),
@@ -56,9 +56,4 @@ pub fn first_suggestion(sheet: Sheet, found: [Opening]) -> Plan {
 // Gives the number of the tool's color in timeline.css.
 pub fn color_of(sheet: Sheet, tool_id: Str) -> Int {
   (sheet.tools.find_where(tool => tool.id == tool_id) else panic("a sheet lists every tool")) % 6
-}
-
-// Writes a date as in "Monday 1 March".
-pub fn day_text(day: Date) -> Text {
-  "{locale.weekday_name(day.weekday())} {day.day} {locale.month_name(day.month)}"
 }

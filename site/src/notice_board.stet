@@ -1,7 +1,6 @@
 // What others have done to the viewer's bookings. Each notice stays until it's dismissed.
-import ../../share/minutes { day_of }
+import ../../share/minutes { day_of, day_text }
 import ../../src/notices { Notice }
-import ./day { day_text }
 
 pub view NoticeBoard() {
   live waiting = Server.notices.mine()

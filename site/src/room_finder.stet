@@ -1,16 +1,16 @@
 // Lists the openings for one tool.
 import ../../share/minutes { length_text }
 import ../../src/sheets { Sheet }
+import ./day { usable_tools }
+import ./form_fields { ToolOptions }
 import ./openings { Opening }
 
 pub view RoomFinder(sheet: Sheet, found: List<Opening>, on.pick: Opening) {
-  var tool_id = sheet.tools[0].id
+  var tool_id = (usable_tools(sheet).first() else sheet.tools[0]).id
   live listed = found.filter(opening => opening.tool_id == @tool_id)
 
   <select aria-label="Find room for" value={edit @tool_id}>
-    for tool in sheet.tools {
-      <option value={tool.id}>"{tool.details.name} · {tool.details.draw} L/min"</option>
-    }
+    <ToolOptions tools={sheet.tools}/>
   </select>
   if @listed.is_empty() {
     <p class="empty">"There's no room left for this tool on this day."</p>

@@ -5,7 +5,7 @@ import ../../share/compressor { Compressor }
 import ../../share/minutes { day_length }
 import ../../share/schedule { Hours }
 import ../../src/workshop
-import ./form_fields { NumberField, TimeOptions }
+import ./form_fields { DialogButtons, NumberField, TimeOptions }
 
 pub view CompressorDialog(saved: Compressor?, on.close) {
   var draft = Draft.of(saved)
@@ -38,10 +38,7 @@ pub view CompressorDialog(saved: Compressor?, on.close) {
         hint="How long every tool has to be off before a new run can begin."
         value={edit @draft.rest}
       />
-      <footer>
-        <button type="button" on.click={on.close()}>"Close"</button>
-        <button class="primary">"Save"</button>
-      </footer>
+      <DialogButtons accept="Save" on.close={on.close()}/>
     </form>
   </Dialog>
 }
@@ -70,10 +67,7 @@ pub view HoursDialog(saved: Hours, on.close) {
         </label>
       </div>
       <p class="muted">"Bookings that have already been made will stay."</p>
-      <footer>
-        <button type="button" on.click={on.close()}>"Close"</button>
-        <button class="primary">"Save"</button>
-      </footer>
+      <DialogButtons accept="Save" on.close={on.close()}/>
     </form>
   </Dialog>
 }

@@ -50,7 +50,7 @@ view Lanes(sheet: Sheet, found: List<Opening>, on.pick: Opening) {
         <div>"Air drawn"<small>"of {sheet.compressor.supply} L/min"</small></div>
         <div class="track"><AirChart sheet={sheet} axis={@shown}/></div>
       </div>
-      for tool in sheet.tools {
+      for tool in sheet.tools if tool.is_in_service or is_booked(sheet, tool, @shown) {
         <ToolLane sheet={sheet} tool={tool} axis={@shown} found={found} on.pick={on.pick(value)}/>
       }
       if @shown.start < sheet.now < @shown.end {
@@ -64,6 +64,10 @@ view Lanes(sheet: Sheet, found: List<Opening>, on.pick: Opening) {
       }
     </div>
   </div>
+}
+
+fn is_booked(sheet: Sheet, tool: Tool, axis: Span) -> Bool {
+  stints_of(sheet).any(stint => stint.tool_id == tool.id and stint.span.overlaps(axis))
 }
 
 view RunBars(sheet: Sheet, axis: Span) {

@@ -5,19 +5,24 @@ import ../../share/schedule { Hours }
 import ../../src/account
 import ../../src/tools
 import ../../src/workshop
-import ./form_fields { Field }
 import ./layout { Shell }
 import ./setup_forms { CompressorDialog, HoursDialog }
+import ./tools_section { ToolsSection }
 
 view WorkshopScreen() at "/workshop" in Shell {
   live setup = await Server.workshop.setup()
+  live all_tools = await Server.tools.list()
   live viewer = await Server.account.viewer()
 
   <title>"Workshop"</title>
   <main class="flow">
     <Heading hours={@setup.hours} is_owner={@viewer.is_owner}/>
     <CompressorSection compressor={@setup.compressor} is_owner={@viewer.is_owner}/>
-    <ToolsSection/>
+    <ToolsSection
+      all_tools={@all_tools}
+      supply={@setup.compressor?.supply}
+      is_owner={@viewer.is_owner}
+    />
   </main>
 }
 
@@ -68,24 +73,4 @@ view CompressorSection(compressor: Compressor?, is_owner: Bool) {
       <CompressorDialog saved={compressor} on.close={@is_editing = false}/>
     }
   </section>
-}
-
-view ToolsSection() {
-  live all_tools = Server.tools.list()
-
-  <h2>"Tools"</h2>
-  <ul class="list">
-    for tool in @all_tools else [] { <li>"{tool.details.name}, {tool.details.draw} L/min"</li> }
-  </ul>
-  <form
-    on.submit={
-      _ = await Server.tools.add(form)
-      form.reset()
-    }
-  >
-    <Field label="Name" name="name"/>
-    <Field label="Good for" name="purpose"/>
-    <Field label="Air it draws" name="draw" inputmode="numeric"/>
-    <button class="primary">"Add"</button>
-  </form>
 }
