@@ -11,6 +11,7 @@ import ./account
 import ./state { Booking, State }
 import ./tools { Tool }
 import ./wall_clock
+import ./workshop
 
 // A booking, as it's shown.
 pub data Entry {
@@ -38,7 +39,7 @@ pub data Sheet {
 export query of_day(user: User, db: State, moment: Now, asked_for: Date?) -> Sheet? {
   now = wall_clock.minute_at(moment)
   day = asked_for else day_of(now)
-  compressor = try db.compressor
+  compressor = try workshop.compressor_on(db, day)
   nearby = access.bookings_during(db, user, compressor.reach(whole_day(day)))
   Sheet {
     day,

@@ -1,5 +1,6 @@
 // What the server saves, and the rules that it follows. Rows are held in memory, and each change is
 // synced to a log on disk before the reply is sent.
+import time { Date }
 import server/members
 import server/private_rows { Private }
 import server/saved_state
@@ -38,6 +39,9 @@ pub type State {
   // By user id. Show these to others, and not email addresses.
   pub names: store.Table<Text, UserName> = store.Table(),
   pub compressor: Compressor? = none,  // none until the owner enters it
+
+  // By the day on which they were replaced, so that the days before can be drawn as they were.
+  pub earlier_figures: store.Table<Date, Compressor> = store.Table(),
   pub hours: Hours = Hours { opens: 8 * 60, closes: 18 * 60 },
   pub tools: store.Table<Text, Tool> = store.Table(),  // by id
   pub bookings: store.Table<Text, Booking, store.InMemory, BookingIndexes> = store.Table(),
@@ -70,7 +74,7 @@ pub State is saved_state.Stored {
   // nothing is saved. state.tests breaks each one on purpose.
   fn rules(before: State, after: State, edit tx: saved_state.Tx) {
     // A new table won't compile until it's listed here. Give it a rule, or write `name: _`.
-    State { names, compressor, hours, tools, bookings, notices } = after
+    State { names, compressor, earlier_figures, hours, tools, bookings, notices } = after
 
     only_own_name = names.all_changes(before.names, (member_id, _, _) => member_id == tx.user_id)
     tx.guard_rule(
@@ -80,6 +84,7 @@ pub State is saved_state.Stored {
 
     is_owner = tx.role >= Role.owner.rank()
     is_same_workshop = compressor == before.compressor
+      and earlier_figures.all_changes(before.earlier_figures, (_, _, _) => false)
       and hours == before.hours
       and tools.all_changes(before.tools, (_, _, _) => false)
     kept_workshop =

@@ -53,6 +53,7 @@ test "only an owner can change the workshop" {
   expect verdict("ann", role, db => db.tools.put("pen", pen)) == expected
   expect verdict("ann", role, db => { db.compressor = Compressor { ..usual, supply: 200 } })
     == expected
+  expect verdict("ann", role, db => db.earlier_figures.put(monday, usual)) == expected
   expect verdict("ann", role, db => { db.hours.opens = 0 }) == expected
 }
 

@@ -1,9 +1,13 @@
+import tasks
 import test_tabs { css }
-import server/scenarios
+import server/scenarios { wait }
 import ../share/limits { usual }
+import ../share/minutes { monday, tuesday }
 import ./account { signed_in }
+import ./fixtures { booked, busy_shop, open_shop, reserving, Shop }
 import ./main { play }
 import ./people { invited }
+import ./sheets
 
 test "the owner enters the compressor's figures, and is told of a mistake"
     with scenarios, test_tabs {
@@ -45,5 +49,64 @@ test "nobody else is offered those changes, or can make them" with scenarios, te
       ..hours,
       opens: 0,
     }))) fails e and e.kind is :forbidden
+  })
+}
+
+fn set_figures(shop: Shop, figures: Compressor) {
+  saved = shop.owner.send(Server.workshop.setup()).compressor
+  _ = shop.owner.send(Server.workshop.set_compressor(Edit.of(saved, figures)))
+}
+
+test "tighter figures are refused while a booking relies on the old ones" with scenarios {
+  play(() => {
+    shop = busy_shop()
+    expect set_figures(shop, Compressor { ..usual, supply: 79 }) fails e
+      and e.message
+        == "amina's booking on Monday 1 March, 10:00–11:00, would no longer fit. "
+          + "There isn't enough air. At 10:30 the tools would draw 80 L/min, and the supply is 79. "
+          + "Cancel it or have it moved first."
+    expect set_figures(shop, Compressor { ..usual, longest_run: 104 }) fails e
+      and e.message.contains("would run 10:00–11:45")
+    expect set_figures(shop, Compressor { ..usual, rest: 136 }) fails e
+      and e.message.contains("would run 10:00–15:00")
+    expect shop.owner.send(Server.workshop.setup()).compressor == usual
+    set_figures(shop, Compressor { supply: 80, longest_run: 105, rest: 135 })
+  })
+}
+
+test "work that's over doesn't hold the figures back, and its day keeps the old ones"
+    with scenarios {
+  play(() => {
+    shop = busy_shop()
+    set_figures(shop, Compressor { ..usual, supply: 90 })
+    wait(24h)
+    for supply in [40, 30] {
+      set_figures(shop, Compressor { supply, longest_run: 20, rest: 600 })
+    }
+
+    supplies = [monday, tuesday].map(
+      day => shop.amina.send(Server.sheets.of_day(day))?.compressor.supply else 0
+    )
+    expect supplies == [90, 30]
+  })
+}
+
+test "if the owner lowers the supply as someone books, just one of them succeeds" with scenarios {
+  play(() => {
+    shop = open_shop()
+    lowering =
+      Server.workshop.set_compressor(Edit.of(some(usual), Compressor { ..usual, supply: 60 }))
+    simulate(only: [], () => {
+      replies = tasks.map_index(2, i => {
+        if i == 0 {
+          shop.owner.post_call(lowering)
+        } else {
+          shop.amina.post_call(reserving(shop.blaster, "10:00", "11:00"))
+        }
+      })
+
+      expect replies.map(reply => reply.status()).sorted() == [200, 400]
+      expect booked(shop).is_empty() == (replies[0].status() == 200)
+    })
   })
 }
