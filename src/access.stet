@@ -24,6 +24,10 @@ pub fn bookings_during(db: State, _user: User, span: Span) -> List<(Text, Bookin
   book.during(db, span)
 }
 
+pub fn own_bookings(db: State, user: User, since: Minute) -> List<(Text, Booking)> {
+  db.bookings.all_by(it => it.preparator).under(user.id).from((user.id, since)).to_list()
+}
+
 pub type BookingAction = change | cancel | finish
 
 // Gives the reason for a refusal. The first row that matches wins.

@@ -3,7 +3,7 @@ import time { Date }
 import server/backend { Now, User }
 import ../share/air { Stint }
 import ../share/compressor { Compressor }
-import ../share/minutes { day_of, Minute, whole_day }
+import ../share/minutes { day_length, day_of, midnight, Minute, whole_day }
 import ../share/plan { Remark }
 import ../share/schedule { Hours }
 import ./access
@@ -49,6 +49,23 @@ export query of_day(user: User, db: State, moment: Now, asked_for: Date?) -> She
     hours: db.hours,
     tools: tools.all(db),
     entries: entries(db, user, now, nearby),
+  }
+}
+
+const days_in_log = 90
+
+// The viewer's own bookings. `done` goes back as far as `since`.
+pub data Mine { now: Minute, since: Date, coming: List<Entry>, done: List<Entry> }
+
+export query mine(user: User, db: State, moment: Now) -> Mine {
+  now = wall_clock.minute_at(moment)
+  since = day_of(now - days_in_log * day_length)
+  own = entries(db, user, now, access.own_bookings(db, user, midnight(since)))
+  Mine {
+    now,
+    since,
+    coming: own.filter(entry => entry.stint.span.stage(now) is not :over),
+    done: own.filter(entry => entry.stint.span.stage(now) is :over),
   }
 }
 

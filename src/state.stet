@@ -26,10 +26,13 @@ pub data Tool { name: ToolName, purpose: Remark, draw: Flow, is_in_service: Bool
 
 pub data Booking { stint: Stint, specimen: Remark } where stint.span.length() <= day_length
 
-pub data BookingIndexes { end: store.Index<Minute> }
+pub data BookingIndexes { end: store.Index<Minute>, preparator: store.Index<(Text, Minute)> }
 
 pub BookingIndexes is store.Indexes<Text, Booking> {
-  fn add_keys(edit self, _id: Text, booking: Booking) { @end.add(booking.stint.span.end) }
+  fn add_keys(edit self, _id: Text, booking: Booking) {
+    @end.add(booking.stint.span.end)
+    @preparator.add((booking.stint.preparator_id, booking.stint.span.start))
+  }
 }
 
 pub type Cause = cancelled | cut_short | tool_withdrawn

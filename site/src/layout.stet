@@ -40,6 +40,7 @@ pub view Shell(children: view()) in Layout {
       <a class="brand" href="/"><Trilobite/>"Bench Book"</a>
       <nav>
         <NavLink section="" icon={icons.book_open} label="The book"/>
+        <NavLink section="mine" icon={icons.calendar_clock} label="My bookings"/>
         <NavLink section="workshop" icon={icons.wrench} label="Workshop"/>
         if @viewer.is_staff {
           <NavLink section="people" icon={icons.users} label="People"/>
