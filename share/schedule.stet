@@ -1,10 +1,11 @@
 // Decides whether a booking can be made. The server asks before it saves, and the page asks as
 // someone chooses, so both give the same answer in the same words.
 import json { Json }
+import time { Date }
 import ./air { Stint }
 import ./compressor { Compressor }
 import ./limits { is_within_limits, strain, Strain }
-import ./minutes { clock_text, ClockTime, day_length, last_mark, Minute, Span, time_text }
+import ./minutes { clock_text, ClockTime, day_length, last_mark, midnight, Minute, Span, time_text }
 
 pub const days_ahead = 90
 
@@ -14,6 +15,10 @@ pub data Hours { opens: ClockTime, closes: ClockTime }
 pub Hours is Json
 
 pub fn Hours.text(self) -> Text { "{clock_text(@opens)}–{clock_text(@closes)}" }
+
+pub fn Hours.on(self, day: Date) -> Span {
+  Span { start: midnight(day) + @opens, end: midnight(day) + @closes }
+}
 
 fn Hours.cover(self, span: Span) -> Bool {
   from = span.start.floor_mod(day_length)

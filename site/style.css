@@ -34,6 +34,18 @@ fieldset[name=code] { display: contents }
 .day-picker { flex-wrap: nowrap }
 .day-picker input { width: auto }
 
+.week { display: flex; align-items: center; gap: 0.4rem }
+.week .day {
+  display: grid; flex: 1; gap: 0.35rem; min-width: 0; padding: 0.5rem 0.6rem 0.6rem;
+  border: 1px solid var(--border); border-radius: var(--radius); background: var(--card);
+  color: inherit; text-align: center; text-decoration: none;
+}
+.week .day:hover { border-color: var(--primary) }
+.week .day[aria-current] { border-color: var(--primary); background: var(--selected) }
+.week .day.today { color: var(--primary-text) }
+.day-runs { position: relative; height: 5px; border-radius: 3px; background: var(--accent) }
+.day-runs > * { border-radius: 3px; background: var(--run) }
+
 .activity::before {
   content: ""; display: inline-block; width: 0.5em; height: 0.5em; margin: 0 0.35em 0.1em 0;
   border-radius: 50%; background: var(--run);
@@ -74,3 +86,10 @@ form:has(.misfit) .form-error { display: none }
 .notice { display: flex; align-items: center; justify-content: space-between; gap: 1rem }
 .notice p { margin: 0 }
 .notice button { flex: none }
+
+@media (width < 40rem) {
+  .week { gap: 0.2rem }
+  .week .button { width: 1.5rem; min-width: 0 }
+  .week .day { padding-inline: 0.2rem; font-size: 0.8rem }
+  .week .day b { display: block }
+}

@@ -3,8 +3,9 @@ import time { Date }
 import server/backend { Now, User }
 import ../share/air { Stint }
 import ../share/compressor { Compressor }
-import ../share/minutes { day_length, day_of, midnight, Minute, whole_day }
+import ../share/minutes { day_length, day_of, midnight, Minute, Span, whole_day }
 import ../share/plan { Remark }
+import ../share/runs { runs }
 import ../share/schedule { Hours }
 import ./access
 import ./account
@@ -33,7 +34,10 @@ pub data Sheet {
   hours: Hours,
   tools: List<Tool>,
   entries: List<Entry>,
+  week: List<DayRuns>,
 }
+
+pub data DayRuns { key day: Date, runs: List<Span> }
 
 // Gives today's sheet unless another day is asked for, and none until there's a compressor.
 export query of_day(user: User, db: State, moment: Now, asked_for: Date?) -> Sheet? {
@@ -49,7 +53,17 @@ export query of_day(user: User, db: State, moment: Now, asked_for: Date?) -> She
     hours: db.hours,
     tools: tools.all(db),
     entries: entries(db, user, now, nearby),
+    week: [0, 1, 2, 3, 4, 5, 6].filter_map(
+      offset => runs_on(db, user, try day.monday().plus_days(offset))
+    ),
   }
+}
+
+fn runs_on(db: State, user: User, day: Date) -> DayRuns? {
+  compressor = try workshop.compressor_on(db, day)
+  nearby = access.bookings_during(db, user, compressor.reach(whole_day(day)))
+  all_runs = runs(nearby.map(((_, booking)) => booking.stint), compressor.rest)
+  DayRuns { day, runs: all_runs.filter(run => run.overlaps(whole_day(day))) }
 }
 
 const days_in_log = 90

@@ -1,11 +1,11 @@
 // The timeline's hours, and how things are placed along them.
-import ../../share/minutes { midnight, Span, time_text, whole_day }
+import ../../share/minutes { Span, time_text, whole_day }
 import ../../src/sheets { Sheet }
 
 // Gives the whole hours that have the opening hours and all of the day's bookings in them.
 pub fn axis_of(sheet: Sheet) -> Span {
-  var start = midnight(sheet.day) + sheet.hours.opens
-  var end = midnight(sheet.day) + sheet.hours.closes
+  open_hours = sheet.hours.on(sheet.day)
+  var start = open_hours.start, end = open_hours.end
   for entry in sheet.entries {
     span = entry.stint.span
     if span.overlaps(whole_day(sheet.day)) {

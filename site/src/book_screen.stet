@@ -16,6 +16,7 @@ import ./room_finder { RoomFinder }
 import ./run_list { RunList }
 import ./timeline { Timeline }
 import ./trilobite { Trilobite }
+import ./week_strip { WeekStrip }
 
 view BookScreen(day: Date? = none) at "/" in Shell {
   live sheet = await Server.sheets.of_day(day)
@@ -55,6 +56,7 @@ view DaySheet(sheet: Sheet) {
       <Icon name={icons.plus}/>"Book a tool"
     </button>
   </header>
+  <WeekStrip sheet={sheet}/>
   <DayFigures sheet={sheet}/>
   <Timeline sheet={sheet} found={@found} on.pick={suggest(value)}/>
   <div class="columns">

@@ -2,7 +2,7 @@
 import time { Date }
 import ../../share/air { Stint }
 import ../../share/compressor { Flow }
-import ../../share/minutes { last_mark, mark, midnight, Span }
+import ../../share/minutes { last_mark, mark, Span }
 import ../../share/runs { runs }
 import ../../share/schedule { Schedule }
 
@@ -30,9 +30,10 @@ pub fn openings(
   }
 
   all_runs = runs(schedule.stints, schedule.compressor.rest)
-  first = max(midnight(day) + schedule.hours.opens, last_mark(schedule.now + mark - 1))
+  open_hours = schedule.hours.on(day)
+  first = max(open_hours.start, last_mark(schedule.now + mark - 1))
   var found = List<Opening>()
-  for start in first..midnight(day) + schedule.hours.closes by mark {
+  for start in first..open_hours.end by mark {
     slot = Span { start, end: start + mark }
     kind = kind_of(schedule, all_runs, slot, viewer_id)
     if found.last() is some(last) and last.span.end == start and last.kind == kind {

@@ -80,3 +80,17 @@ test "a screen that's left open follows the compressor through its day" {
     }
   })
 }
+
+test "the week shows each day's runs, and leads to other days" {
+  play(() => {
+    shop = busy_shop()
+    make_booking(shop.amina, shop.pen, "08:00", "10:00", tuesday)
+    tab = shop.amina.open_tab("/?day=2027-03-14")
+    tab.click("Previous week")
+    expect tab.is_visible("Sunday 7 March") and tab.is_visible("In 6 days · open 08:00–18:00")
+    expect tab.count(css("[aria-label='Monday 1 March, 2 runs'] .placed")) == 2
+    expect tab.count(css(".week .placed")) == 3
+    tab.click("Tuesday 2 March, 1 run")
+    expect tab.texts(css(".run-card h3")) == ["Run 08:00–10:00"]
+  })
+}
