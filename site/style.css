@@ -18,8 +18,8 @@
 .brand { font-family: var(--font-heading); font-size: 1.1rem }
 .account-link { color: inherit; text-decoration: none }
 
-.doorway { padding-top: 8vh }
-.doorway > .trilobite { width: 6rem; height: 6rem; margin-inline: auto }
+.lobby { padding-top: 8vh }
+.lobby > .trilobite { display: block; width: 6rem; height: 6rem; margin-inline: auto }
 .sign-in { width: 100%; max-width: 24rem; margin-inline: auto }
 .signed-out { visibility: hidden }
 .sign-in-again { width: 26rem; border: 0; background: none; box-shadow: none }
@@ -61,7 +61,12 @@ fieldset[name=code] { display: contents }
 }
 .run-card h3 { margin: 0 auto 0 0 }
 .run-card > footer { padding-block: 0.4rem; background: var(--rest-soft); color: var(--rest); font-size: 0.85rem }
+.entry { flex-wrap: wrap; align-items: center }
+.entry > div { flex: 1 1 15rem }
 .entry p { margin: 0 }
+.entry-actions { margin-inline-start: auto }
+.entry-actions:not(:has(*)) { display: none }
+.openings li { align-items: center; gap: 0.6rem }
 .entry small, .openings small { white-space: normal }
 
 .booking-dialog { width: 30rem }
@@ -88,6 +93,8 @@ form:has(.misfit) .form-error { display: none }
 .notice button { flex: none }
 
 @media (width < 40rem) {
+  .book .stats > :nth-child(n + 3) { display: none }
+  .run-card h3 { flex-basis: 100% }
   .week { gap: 0.2rem }
   .week .button { width: 1.5rem; min-width: 0 }
   .week .day { padding-inline: 0.2rem; font-size: 0.8rem }

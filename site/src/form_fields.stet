@@ -9,7 +9,9 @@ pub view NumberField(label: Str, unit: Str, hint: Str, ...input) {
   <div>
     <label>
       {label}
-      <span class="input"><input inputmode="numeric" aria-label={label} required .../>{unit}</span>
+      <span class="input">
+        <input inputmode="numeric" aria-label={label} required .../><span>{unit}</span>
+      </span>
       <small>{hint}</small>
     </label>
   </div>

@@ -22,8 +22,10 @@ pub view Layout(children: view()) {
 }
 
 // Goes around the screens that a visitor can reach.
-pub view Doorway(children: view()) in Layout {
-  <main class="flow narrow doorway">
+pub view Doorway(children: view()) in Layout { <Lobby>children()</Lobby> }
+
+pub view Lobby(children: view()) {
+  <main class="flow narrow lobby">
     <Trilobite/>
     children()
   </main>

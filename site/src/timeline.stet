@@ -19,7 +19,7 @@ pub view Timeline(sheet: Sheet, found: List<Opening>, on.pick: Opening) {
         <li data-tip={kind.effect}><span class="swatch is-{kind.name}"></span>{kind.label}</li>
       }
       <li><span class="swatch no-room"></span>"No room"</li>
-      <li class="end wide-only">"Choose any free stretch to book it."</li>
+      <li class="end">"Choose any free stretch to book it."</li>
     </ul>
   </div>
 }
@@ -43,7 +43,7 @@ view Lanes(sheet: Sheet, found: List<Opening>, on.pick: Opening) {
     >
       <div class="lane hours"><div></div><div class="track"><HourLabels axis={@shown}/></div></div>
       <div class="lane runs">
-        <div>"Compressor"<small>"Runs and rests"</small></div>
+        <div>"Compressor"</div>
         <div class="track"><RunBars sheet={sheet} axis={@shown}/></div>
       </div>
       <div class="lane air">
