@@ -34,7 +34,9 @@ pub fn latest_end(sheet: Sheet, plan: Plan, replacing: Stint?) -> ClockTime? {
 pub view Forecast(sheet: Sheet, plan: Plan, replacing: Stint?) {
   live schedule = schedule_of(sheet)
 
-  if stint_for(sheet, plan) is some(wanted) {
+  if sheet.tools.first_where(it => it.id == plan.tool_id and not it.is_in_service) is some(tool) {
+    <Misfit reason="{tool.details.name} is out of service."/>
+  } else if stint_for(sheet, plan) is some(wanted) {
     if @schedule.refusal(wanted, replacing) is some(refusal) {
       <Misfit reason={@schedule.explain(refusal)}/>
     } else {

@@ -4,6 +4,7 @@ import server/scenarios { becomes_true, wait }
 import ../../share/minutes { tuesday }
 import ../fixtures { booked, busy_shop, make_booking, open_shop }
 import ../main { play }
+import ../tools
 
 with scenarios, test_tabs
 
@@ -87,5 +88,17 @@ test "a booking is made once, whatever the network does" {
     tab.click("Book it")
     wait(45s)
     expect booked(shop) == ["amina Pen 10:00–11:00"] and tab.count(css("dialog")) == 0
+  })
+}
+
+test "a form that's left open says when its time has passed, or its tool has gone" {
+  play(() => {
+    shop = open_shop()
+    tab = shop.amina.open_tab("/")
+    choose(tab, "Pen · 30 L/min", "09:00", "10:00")
+    wait(330s)
+    expect forecast(tab) == ["That time has passed. It's 09:05 at the workshop."]
+    shop.owner.send(Server.tools.set_in_service(shop.pen, false))
+    expect becomes_true(3s, () => forecast(tab) == ["Pen is out of service."])
   })
 }
