@@ -44,7 +44,8 @@ pub fn Strain.explain(self, compressor: Compressor) -> Text {
   }
 }
 
-// A new stint is only tested for its own time. This shows that it can't do harm at any other.
+// A new stint is only tested for what's left of its own time. This shows that it can't do harm at
+// any other time in a `period` that begins now.
 pub proof fn adding_keeps_limits(
   stints: [Stint],
   added: Stint,
@@ -52,7 +53,8 @@ pub proof fn adding_keeps_limits(
   period: Span,
 ) {
   require is_within_limits(stints, compressor, period)
-  require is_within_limits(stints + [added], compressor, added.span)
+  require added.span.left_at(period.start) is some(time_left)
+    and is_within_limits(stints + [added], compressor, time_left)
   claim is_within_limits(stints + [added], compressor, period)
 }
 
@@ -66,4 +68,19 @@ pub proof fn removing_keeps_limits(
 ) {
   require is_within_limits(earlier + [removed] + later, compressor, period)
   claim is_within_limits(earlier + later, compressor, period)
+}
+
+// This is the harm that the limit on runs is there to prevent, put without any talk of runs: the
+// compressor never works for longer than its limit without stopping.
+pub proof fn never_works_too_long(stints: [Stint], compressor: Compressor, working: Span) {
+  require is_within_limits(stints, compressor, working)
+  require every minute in working.start..working.end {
+    any stint in stints { stint.span.has(minute) }
+  }
+
+  claim working.length() <= compressor.longest_run
+
+  first = stints.first_where(stint => stint.span.has(working.start)) else return
+  last = stints.first_where(stint => stint.span.has(working.end - 1)) else return
+  prove is_unbroken(stints, compressor.rest, Span { start: first.span.start, end: last.span.end })
 }

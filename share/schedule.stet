@@ -39,6 +39,11 @@ pub type Refusal =
 
 // Says why `wanted` can't be booked, if it can't. For a change, `replacing` is the stint as it is.
 pub fn Schedule.refusal(self, wanted: Stint, replacing: Stint? = none) -> Refusal? {
+  claim if result is none {
+    wanted.span.left_at(@now) is some(time_left)
+      and is_within_limits(@without(replacing) + [wanted], @compressor, time_left)
+  }
+
   if @timing_refusal(wanted, replacing) is some(refusal) { return refusal }
   clash(@without(replacing), wanted, @compressor, @now)
 }

@@ -10,7 +10,6 @@ import ./bookings
 import ./fixtures { open_shop, seen }
 import ./main { play }
 import ./sheets { Sheet }
-import ./tools
 import ./workshop
 
 // Whether the compressor, the tools and the people can do what's booked from `now` on.

@@ -104,10 +104,11 @@ pub State is saved_state.Stored {
 
     only_own =
       bookings.all_old_rows(before.bookings, booking => booking.stint.preparator_id == tx.user_id)
-    tx.guard_rule(
+    kept_own = tx.keeps_rule(
       "only staff can touch someone else's booking",
       only_own or tx.role >= Role.foreman.rank(),
     )
+    proved require kept_own
 
     tx.guard_rule(
       "whoever loses time to another is told",
