@@ -1,12 +1,27 @@
-// The tests behind the rules about bookings in state.stet.
+// The rules about what the book may hold. `State.rules` applies them to every change.
+import server/saved_state { Tx }
 import ../share/minutes { last_mark, Minute }
 import ../share/schedule { double_booking }
 import ./book
 import ./state { Booking, State }
+import ./wall_clock
+
+pub fn guard(before: State, after: State, edit tx: Tx) {
+  now = wall_clock.minute_at(tx.now)
+  tx.guard_rule(
+    "there's always enough air, and no run is too long",
+    keeps_within_limits(before, after, now),
+  )
+  tx.guard_rule("no tool or person is booked twice", books_nothing_twice(before, after))
+  tx.guard_rule("a booking agrees with its tool", agrees_with_tools(before, after, now))
+  tx.guard_rule("the past isn't rewritten", keeps_the_past(before, after, now))
+  is_told = tells_of_losses(before, after, tx.user_id)
+  tx.guard_rule("whoever loses time to another is told", is_told)
+}
 
 // A booking that's added or changed is tested for its own time, which limits.stet proves to be
 // enough. New figures are tested against every booking that isn't over.
-pub fn keeps_within_limits(before: State, after: State, now: Minute) -> Bool {
+fn keeps_within_limits(before: State, after: State, now: Minute) -> Bool {
   if after.compressor != before.compressor {
     return book.unfinished(after, now).all(((_, booking)) => fits(after, booking, now))
   }
@@ -21,7 +36,7 @@ fn fits(db: State, booking: Booking, now: Minute) -> Bool {
   db.compressor is some(compressor) and book.strain_on(db, booking, compressor, now) is none
 }
 
-pub fn books_nothing_twice(before: State, after: State) -> Bool {
+fn books_nothing_twice(before: State, after: State) -> Bool {
   after.bookings.all_changes(before.bookings, (id, _, saved) => {
     stint = saved?.stint else return true
     book.during(after, stint.span)
@@ -29,7 +44,7 @@ pub fn books_nothing_twice(before: State, after: State) -> Bool {
   })
 }
 
-pub fn keeps_the_past(before: State, after: State, now: Minute) -> Bool {
+fn keeps_the_past(before: State, after: State, now: Minute) -> Bool {
   after.bookings.all_changes(before.bookings, (_, previous, saved) => {
     if previous?.stint is some(begun) and begun.span.start <= now {
       kept = saved?.stint else return false
@@ -42,7 +57,7 @@ pub fn keeps_the_past(before: State, after: State, now: Minute) -> Bool {
   })
 }
 
-pub fn tells_of_losses(before: State, after: State, user_id: Str) -> Bool {
+fn tells_of_losses(before: State, after: State, user_id: Str) -> Bool {
   after.bookings.all_changes(before.bookings, (id, previous, saved) => {
     held = previous?.stint else return true
     held.preparator_id == user_id
@@ -52,7 +67,7 @@ pub fn tells_of_losses(before: State, after: State, user_id: Str) -> Bool {
 }
 
 // A tool is never removed, since past bookings name it.
-pub fn agrees_with_tools(before: State, after: State, now: Minute) -> Bool {
+fn agrees_with_tools(before: State, after: State, now: Minute) -> Bool {
   bookings_agree = after.bookings.all_changes(
     before.bookings,
     (_, _, saved) => agrees(after, saved else return true),

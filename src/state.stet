@@ -12,7 +12,6 @@ import ../share/plan { Remark }
 import ../share/schedule { Hours }
 import ./booking_rules
 import ./roles { Role }
-import ./wall_clock
 
 // A form shows the message that follows each `where`.
 pub type UserName = Text
@@ -24,6 +23,7 @@ pub type ToolName = Text
 // One physical tool. A workshop with two of a kind lists each under its own name.
 pub data Tool { name: ToolName, purpose: Remark, draw: Flow, is_in_service: Bool = true }
 
+// book.during relies on the length, to know how far to look.
 pub data Booking { stint: Stint, specimen: Remark } where stint.span.length() <= day_length
 
 pub data BookingIndexes { end: store.Index<Minute>, preparator: store.Index<(Text, Minute)> }
@@ -63,7 +63,7 @@ pub const store_options: saved_state.Options = saved_state.Options {
     token_transport: :cookie,
     names: :confirmed_emails,
     // So that an owner who leaves can be removed by another. Any owner can then demote or disable
-    // the rest, so say that in your README.
+    // the rest.
     top_role: Role.owner.rank(),
   },
 }
@@ -110,27 +110,10 @@ pub State is saved_state.Stored {
     )
     proved require kept_own
 
-    tx.guard_rule(
-      "whoever loses time to another is told",
-      booking_rules.tells_of_losses(before, after, tx.user_id),
-    )
     dismisses_own =
       notices.all_changes(before.notices, (key, _, kept) => kept is not none or key.0 == tx.user_id)
     tx.guard_rule("only the person who is told can dismiss a notice", dismisses_own)
 
-    now = wall_clock.minute_at(tx.now)
-    tx.guard_rule(
-      "there's always enough air, and no run is too long",
-      booking_rules.keeps_within_limits(before, after, now),
-    )
-    tx.guard_rule(
-      "no tool or person is booked twice",
-      booking_rules.books_nothing_twice(before, after),
-    )
-    tx.guard_rule(
-      "a booking agrees with its tool",
-      booking_rules.agrees_with_tools(before, after, now),
-    )
-    tx.guard_rule("the past isn't rewritten", booking_rules.keeps_the_past(before, after, now))
+    booking_rules.guard(before, after, edit tx)
   }
 }
