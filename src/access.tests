@@ -3,10 +3,10 @@ import server/access_test { Customer }
 import server/scenarios { TestClient, anonymous }
 import server/two_worlds
 import ../share/limits { usual }
-import ../share/minutes { between, tuesday }
+import ../share/minutes { between }
 import ./account { joined, signed_in }
 import ./bookings
-import ./fixtures { add_tool, make_booking, planned, reserving }
+import ./fixtures { add_tool, open_shop, planned, reserving, Shop }
 import ./main { play }
 import ./people { invited }
 import ./workshop
@@ -30,13 +30,15 @@ test "each route keeps users apart" with scenarios {
 test "only staff can tell what a member's email address is" with scenarios {
   set_time_limit(5m)
   two_worlds.run(play, worlds => {
-    (owner, (bo, _)) = (signed_in("owner"), invited("bo"))
+    Shop { owner, amina, pen, .. } = open_shop()
     _ = worlds.secretly_either(
       owner: owner,
-      outsiders: [bo, anonymous()],
+      outsiders: [amina, anonymous()],
       () => owner.post_call(Server.people.invite("Ann", "ann@example.com", :preparator)),
       () => owner.post_call(Server.people.invite("Ann", "amy@example.com", :preparator)),
     )
+
+    use_the_book(amina, owner, pen)
   })
 }
 
@@ -57,7 +59,7 @@ fn set_up_users(name: Str) -> Customer {
   _ = owner.send(Server.workshop.set_compressor(Edit.of(saved, usual)))
   tool = add_tool(owner, "Pen of {name}", 30)
   use_the_book(user, owner, tool)
-  make_booking(leaver, tool, "14:00", "15:00", tuesday)
+  book_and_shorten(leaver, tool, "14:00", "15:00", "14:30")
   Customer {
     people: [user],
     staff: [copy owner, copy foreman],  // They may see every user's data.
@@ -73,12 +75,16 @@ fn set_up_users(name: Str) -> Customer {
 
 // Gives the test a working example of each call about a booking, and leaves the user with a notice.
 fn use_the_book(user: TestClient, owner: TestClient, tool: Str) {
-  kept = reserve_slot(user, tool, "16:00", "17:00")
-  shorter = Edit.of(planned(tool, "16:00", "17:00"), planned(tool, "16:00", "16:30"))
-  _ = user.send(Server.bookings.change(kept.value.id, shorter))
+  book_and_shorten(user, tool, "16:00", "17:00", "16:30")
   user.send(Server.bookings.finish(reserve_slot(user, tool, "09:00", "09:30")))
   user.send(Server.bookings.cancel(reserve_slot(user, tool, "12:00", "13:00")))
   owner.send(Server.bookings.cancel(reserve_slot(user, tool, "12:00", "13:00")))
+}
+
+fn book_and_shorten(user: TestClient, tool: Str, from: Str, until: Str, sooner: Str) {
+  id = user.send(reserving(tool, from, until))
+  shorter = Edit.of(planned(tool, from, until), planned(tool, from, sooner))
+  _ = user.send(Server.bookings.change(id, shorter))
 }
 
 fn reserve_slot(user: TestClient, tool_id: Str, from: Str, until: Str) -> Seen<bookings.Slot> {
