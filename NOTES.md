@@ -28,8 +28,10 @@ Who may do what:
 - Air is in whole litres a minute. The longest run is from 5 minutes to a day, and the rest from 1 minute to a day.
 - Bookings start and end on five-minute marks, within one day's opening hours, up to 90 days ahead. One may start at the mark that has just gone by.
 - A booking that has begun can't be cancelled or moved. It can be made longer or shorter, or finished at the next mark.
+- An opening can be booked whole, but taking one may close another. Openings begin at the next mark.
 - New opening hours leave existing bookings alone. They're 08:00 to 18:00 until the owner changes them.
 - A tool's new draw applies to its coming bookings, and is refused if they'd no longer fit, or while the tool is in use.
 - Taking a tool out of service cancels its coming bookings, and is refused while it's in use. Disabling a person cancels theirs.
-- No two tools have the same name.
+- A person's log of their bench time goes back 90 days. Older days can still be opened in the book.
+- No two tools have the same name, and a tool is never deleted.
 - A past day is drawn with the compressor's figures as they were at the end of that day.
