@@ -56,6 +56,8 @@ proof fn only_rises_at_a_start(stints: [Stint], during: Span, most: Int, minute:
 
   if minute > during.start and not stints.any(stint => stint.span.start == minute) {
     only_rises_at_a_start(stints, during, most, minute - 1)
+
+    // Nothing starts in this minute, so it draws no more than the one before.
     prove air_in_use(stints, minute) <= air_in_use(stints, minute - 1)
   }
 }

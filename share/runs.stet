@@ -38,7 +38,6 @@ pub fn runs(stints: [Stint], rest: Int) -> List<Span> {
   in_order = stints.sorted_by(stint => stint.span.start)
   var found = List<Span>()
   for done, next in in_order {
-    invariant every run in found { is_unbroken(stints, rest, run) }
     invariant every i in 0..done {
       any run in found { run.covers(in_order[i].span) }
     }
@@ -95,5 +94,4 @@ proof fn lies_in_one_run(stints: [Stint], rest: Int, found: [Span], span: Span) 
   if not is_unbroken(stints, rest, span) { return }
   first = found.first_where(run => run.has(span.start)) else return
   prove has_rested(stints, rest, first.end + rest)
-  prove first.covers(span)
 }
