@@ -3,14 +3,12 @@ import tasks
 import time { Date }
 import server/scenarios { anonymous, kill, start, wait }
 import ../share/minutes { tuesday }
-import ../share/schedule { Hours }
 import ./account { signed_in }
 import ./fixtures {
-  add_tool, booked, entries_for, make_booking, open_shop, planned, reserving, seen,
+  add_tool, booked, entries_for, make_booking, open_shop, planned, reserving, seen, set_hours,
 }
 import ./people { invited }
 import ./main { play }
-import ./workshop
 import ./sheets
 
 with scenarios
@@ -68,8 +66,7 @@ test "work that's over still counts toward its run" {
 test "midnight doesn't end a run" {
   play(() => {
     shop = open_shop()
-    hours = shop.owner.send(Server.workshop.setup()).hours
-    _ = shop.owner.send(Server.workshop.set_hours(Edit.of(hours, Hours { opens: 0, closes: 1440 })))
+    set_hours(shop, "00:00", "24:00")
     make_booking(shop.amina, shop.pen, "22:30", "24:00")
     expect shop.hassan.send(reserving(shop.pen, "00:25", "00:35", tuesday)) fails e
       and e.message.contains("would run 22:30–00:35")

@@ -6,6 +6,7 @@ import server/scenarios { TestClient }
 import ../share/limits { usual }
 import ../share/minutes { clock, monday }
 import ../share/plan { Plan }
+import ../share/schedule { Hours }
 import ./account { signed_in }
 import ./bookings
 import ./people { invited }
@@ -46,6 +47,12 @@ pub fn busy_shop() -> Shop {
   make_booking(shop.hassan, shop.pen, "10:30", "11:15")
   make_booking(shop.amina, shop.needle, "11:30", "11:45")
   shop
+}
+
+pub fn set_hours(shop: Shop, opens: Str, closes: Str) {
+  saved = shop.owner.send(Server.workshop.setup()).hours
+  wanted = Hours { opens: clock(opens), closes: clock(closes) }
+  _ = shop.owner.send(Server.workshop.set_hours(Edit.of(saved, wanted)))
 }
 
 pub fn add_tool(owner: TestClient, name: Str, draw: Int) -> Text {

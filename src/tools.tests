@@ -1,7 +1,7 @@
 import test_tabs { css }
 import server/scenarios { TestClient, wait }
 import ./account { signed_in }
-import ./fixtures { booked, busy_shop, entries_for, make_booking, reserving }
+import ./fixtures { booked, busy_shop, entries_for, make_booking, open_shop, reserving }
 import ./main { play }
 
 with scenarios
@@ -88,5 +88,16 @@ test "a tool that's out of service loses its bookings, and takes none until it's
     tab.click("Manage Blaster")
     tab.click("Put back in service")
     make_booking(shop.hassan, shop.blaster, "14:00", "15:00")
+  })
+}
+
+test "a tool that the compressor can't feed is marked" with test_tabs {
+  play(() => {
+    shop = open_shop()
+    set_draw(shop.owner, shop.chisel, 100)
+    set_draw(shop.owner, shop.blaster, 101)
+    tab = shop.amina.open_tab("/workshop")
+    expect tab.texts(css("tbody .status"))[2..] == ["In service", "Needs more than the supply"]
+    expect not tab.is_visible("Manage Blaster")
   })
 }

@@ -44,6 +44,9 @@ test "a plan that doesn't fit is explained, and can be cut to what does" {
     expect booked(shop).size == 4
     tab.click("30 min")
     expect forecast(tab)[0] == "It fits, in a run 10:00–11:45."
+    tab.type("From", "11:15")
+    expect forecast(tab)[1] == "70 of 100 L/min"
+    tab.type("From", "11:00")
     tab.click("As long as fits")
     tab.click("Book it")
     expect booked(shop).has("Owner Blaster 11:00–12:00")

@@ -1,7 +1,8 @@
 // These scenes read the timeline's drawing back. It's ten hours wide, so an hour is 10%.
 import test_tabs { BrowserTab, css }
 import server/scenarios
-import ../fixtures { booked, busy_shop }
+import ../../share/minutes { tuesday }
+import ../fixtures { booked, busy_shop, make_booking, open_shop, set_hours }
 import ../main { play }
 
 with scenarios, test_tabs
@@ -73,5 +74,20 @@ test "the form begins at the first opening, or tomorrow if the day has none" {
       tab.click("Book a tool")
       expect tab.value("Day") == day and tab.is_visible("It fits, in a run {run}.")
     }
+  })
+}
+
+test "the timeline widens for a booking outside the hours, but leaves out the next day's" {
+  play(() => {
+    shop = open_shop()
+    set_hours(shop, "00:00", "24:00")
+    make_booking(shop.amina, shop.pen, "04:30", "05:00", tuesday)
+    make_booking(shop.amina, shop.pen, "23:00", "23:30", tuesday)
+    make_booking(shop.amina, shop.blaster, "00:30", "02:00", tuesday.plus_days(1) else never)
+    set_hours(shop, "08:00", "18:00")
+    tab = shop.amina.open_tab("/?day={tuesday}")
+    expect style_of(tab, "[data-tip='Run 23:00–23:30']") == "left:95% width:2.5%"
+    expect tab.texts(css(".run-card h3")) == ["Run 04:30–05:00", "Run 23:00–23:30"]
+    expect tab.texts(css(".stats dt + dd")) == ["30 L/min", "30 min", "2"]
   })
 }
