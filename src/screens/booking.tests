@@ -105,3 +105,15 @@ test "a form that's left open says when its time has passed, or its tool has gon
     expect becomes_true(3s, () => forecast(tab) == ["Pen is out of service."])
   })
 }
+
+test "a form that was abandoned leaves nothing in the next one" {
+  play(() => {
+    shop = busy_shop()
+    tab = shop.owner.open_tab("/")
+    choose(tab, "Pen · 30 L/min", "16:00", "17:00")
+    tab.press("escape")
+    tab.click("Book Blaster 11:00–11:45")
+    tab.click("Book it")
+    expect booked(shop).has("Owner Blaster 11:00–11:45")
+  })
+}
