@@ -36,9 +36,17 @@ fieldset[name=code] { display: contents }
 
 .week { display: flex; align-items: center; gap: 0.4rem }
 .week .day {
-  display: grid; flex: 1; gap: 0.35rem; min-width: 0; padding: 0.5rem 0.6rem 0.6rem;
-  border: 1px solid var(--border); border-radius: var(--radius); background: var(--card);
-  color: inherit; text-align: center; text-decoration: none;
+  display: grid;
+  flex: 1;
+  gap: 0.35rem;
+  min-width: 0;
+  padding: 0.5rem 0.6rem 0.6rem;
+  border: 1px solid var(--border);
+  border-radius: var(--radius);
+  background: var(--card);
+  color: inherit;
+  text-align: center;
+  text-decoration: none;
 }
 .week .day:hover { border-color: var(--primary) }
 .week .day[aria-current] { border-color: var(--primary); background: var(--selected) }
@@ -47,8 +55,13 @@ fieldset[name=code] { display: contents }
 .day-runs > * { border-radius: 3px; background: var(--run) }
 
 .activity::before {
-  content: ""; display: inline-block; width: 0.5em; height: 0.5em; margin: 0 0.35em 0.1em 0;
-  border-radius: 50%; background: var(--run);
+  content: "";
+  display: inline-block;
+  width: 0.5em;
+  height: 0.5em;
+  margin: 0 0.35em 0.1em 0;
+  border-radius: 50%;
+  background: var(--run);
 }
 .activity.is-resting::before { background: var(--rest) }
 .activity.is-rested::before { background: var(--success-mark) }
@@ -56,11 +69,21 @@ fieldset[name=code] { display: contents }
 .run-card { display: block; padding: 0; overflow: hidden }
 .run-card > * { margin: 0; padding-inline: 1rem }
 .run-card > header {
-  display: flex; flex-wrap: wrap; align-items: center; gap: 0.5rem; padding-block: 0.65rem;
-  border-bottom: 1px solid var(--border); background: var(--muted);
+  display: flex;
+  flex-wrap: wrap;
+  align-items: center;
+  gap: 0.5rem;
+  padding-block: 0.65rem;
+  border-bottom: 1px solid var(--border);
+  background: var(--muted);
 }
 .run-card h3 { margin: 0 auto 0 0 }
-.run-card > footer { padding-block: 0.4rem; background: var(--rest-soft); color: var(--rest); font-size: 0.85rem }
+.run-card > footer {
+  padding-block: 0.4rem;
+  background: var(--rest-soft);
+  color: var(--rest);
+  font-size: 0.85rem;
+}
 .entry { flex-wrap: wrap; align-items: center }
 .entry > div { flex: 1 1 15rem }
 .entry p { margin: 0 }
@@ -72,8 +95,13 @@ fieldset[name=code] { display: contents }
 .booking-dialog { width: 30rem }
 .when { display: grid; grid-template-columns: 1.5fr 1fr 1fr; gap: 0.75rem }
 .forecast {
-  display: grid; align-content: center; gap: 0.4rem; min-height: 6.5rem; padding: 0.75rem 1rem;
-  border-radius: var(--radius); background: var(--success-soft);
+  display: grid;
+  align-content: center;
+  gap: 0.4rem;
+  min-height: 6.5rem;
+  padding: 0.75rem 1rem;
+  border-radius: var(--radius);
+  background: var(--success-soft);
 }
 .forecast p { display: flex; gap: 0.5rem; margin: 0; color: var(--success); font-weight: 500 }
 .forecast svg { flex: none; margin-top: 0.15em }
