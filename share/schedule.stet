@@ -6,6 +6,7 @@ import ./air { Stint }
 import ./compressor { Compressor }
 import ./limits { is_within_limits, strain, Strain }
 import ./minutes { clock_text, ClockTime, day_length, last_mark, midnight, Minute, Span, time_text }
+import ./terms
 
 pub const days_ahead = 90
 
@@ -25,7 +26,8 @@ fn Hours.cover(self, span: Span) -> Bool {
   @opens <= from and from + span.length() <= @closes
 }
 
-// A part of the book. It has to have every stint that's near enough to matter to what's asked.
+// A part of the book. It has to have every stint that's within the compressor's reach of what's
+// asked, and then it answers as the whole book would (terms.nearby_stints_decide).
 pub data Schedule { compressor: Compressor, hours: Hours, now: Minute, stints: List<Stint> }
 
 pub type Refusal =
@@ -39,9 +41,40 @@ pub type Refusal =
 
 // Says why `wanted` can't be booked, if it can't. For a change, `replacing` is the stint as it is.
 pub fn Schedule.refusal(self, wanted: Stint, replacing: Stint? = none) -> Refusal? {
+  claim (result is none) == terms.may_book(@stints, @compressor, @hours, @now, wanted, replacing)
+
+  // The reason that's given is true.
+  spec others = terms.all_but(@stints, replacing)
+  claim if result is some(reason) {
+    match reason {
+      :has_passed => not terms.leaves_the_past(wanted, replacing, @now)
+      :has_begun => not terms.leaves_the_past(wanted, replacing, @now)
+        and replacing is some(begun)
+        and begun.span.has(@now)
+      :too_far_ahead => not terms.is_soon_enough(wanted.span, @now)
+      :closed => not terms.is_open_or_held(wanted.span, replacing, @hours)
+      :tool_taken(span) => span.overlaps(wanted.span) and any other in others {
+        other.span == span
+          and other.tool_id == wanted.tool_id
+          and other.preparator_id != wanted.preparator_id
+      }
+      :already_working(span) => span.overlaps(wanted.span) and any other in others {
+        other.span == span and other.preparator_id == wanted.preparator_id
+      }
+      :strained(_) => wanted.span.left_at(@now) is some(time_left)
+        and not is_within_limits(others + [wanted], @compressor, time_left)
+    }
+  }
+
+  // These are the harms, a minute at a time. Nobody gains or loses a minute that's five or more in
+  // the past, or is given one when the workshop is shut.
   claim if result is none {
-    wanted.span.left_at(@now) is some(time_left)
-      and is_within_limits(@without(replacing) + [wanted], @compressor, time_left)
+    every minute: Minute {
+      had = replacing is some(held) and held.span.has(minute)
+      has = wanted.span.has(minute)
+      (if minute <= @now - 5 { has == had })
+        and if has and not had { @hours.opens <= minute.floor_mod(24 * 60) < @hours.closes }
+    }
   }
 
   if @timing_refusal(wanted, replacing) is some(refusal) { return refusal }
@@ -76,14 +109,7 @@ fn Schedule.timing_refusal(self, wanted: Stint, replacing: Stint?) -> Refusal? {
 // aren't tested, since the owner may have lowered the supply since then.
 fn clash(others: [Stint], wanted: Stint, compressor: Compressor, now: Minute) -> Refusal? {
   require now < wanted.span.end
-  spec is_free = every other in others {
-    if other.span.overlaps(wanted.span) {
-      other.tool_id != wanted.tool_id and other.preparator_id != wanted.preparator_id
-    }
-  }
-
-  spec to_come = Span { start: max(wanted.span.start, now), end: wanted.span.end }
-  claim (result is none) == (is_free and is_within_limits(others + [wanted], compressor, to_come))
+  claim (result is none) == terms.has_room(others, wanted, compressor, now)
 
   if double_booking(others, wanted) is some(refusal) { return refusal }
   :strained(try strain(others + [wanted], compressor, try wanted.span.left_at(now)))
