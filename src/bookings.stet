@@ -6,6 +6,7 @@ import ../share/air { Stint }
 import ../share/minutes { day_of, day_text, last_mark, mark, Minute, Span }
 import ../share/plan { out_of_order, Plan }
 import ../share/schedule { Schedule }
+import ../share/terms { may_book, nearby_stints_decide }
 import ./access
 import ./account
 import ./book
@@ -13,7 +14,31 @@ import ./notices { Cause }
 import ./state { Booking, State }
 import ./wall_clock
 
+// The stint that a plan asks for, or none if its tool isn't in service or its times are out of
+// order.
+spec fn asked_for(db: State, user_id: Str, plan: Plan) -> Stint? {
+  tool = try db.tools.row(plan.tool_id)
+  if not tool.is_in_service or plan.until <= plan.from { return none }
+  midnight = plan.day.day_number() * 1440
+  span = Span { start: midnight + plan.from, end: midnight + plan.until }
+  Stint { preparator_id: user_id, tool_id: plan.tool_id, span, draw: tool.draw }
+}
+
+// Whether the terms allow a plan, given every booking that's saved.
+spec fn is_allowed(db: State, user_id: Str, now: Minute, plan: Plan, replacing: Stint?) -> Bool {
+  db.compressor is some(compressor)
+    and asked_for(db, user_id, plan) is some(wanted)
+    and may_book(book.all_stints(db), compressor, db.hours, now, wanted, replacing)
+}
+
 export mutation reserve(edit db: State, edit tx: Tx, plan: Plan) -> Text {
+  spec now = wall_clock.minute_at(old tx.now)
+  claim succeeds == is_allowed(old db, old tx.user_id, now, plan, none)
+  claim if succeeds {
+    db.bookings.row(result)?.stint == asked_for(old db, old tx.user_id, plan)
+      and db.bookings.differs_only_at(old db.bookings, result)
+  }
+
   booking = checked_booking(db, tx, plan)
   id = tx.new_id()
   db.bookings.insert(id, booking)
@@ -27,6 +52,22 @@ export mutation change(
   id: Text,
   edited: Edit<Plan>,
 ) -> Plan {
+  spec now = wall_clock.minute_at(old tx.now)
+  claim if succeeds {
+    (old db).bookings.row(id) is some(held)
+      and is_allowed(old db, old tx.user_id, now, result, held.stint)
+      and db.bookings.row(id)?.stint == asked_for(old db, old tx.user_id, result)
+      and db.bookings.differs_only_at(old db.bookings, id)
+  }
+
+  // A change that the terms allow is accepted, unless it conflicts with one that was saved
+  // meanwhile.
+  claim if (old db).bookings.row(id) is some(held) and held.stint.preparator_id == user.id {
+    if edited.over(Plan(held.stint.tool_id, held.stint.span, held.specimen)) returns wanted {
+      succeeds == is_allowed(old db, old tx.user_id, now, wanted, held.stint)
+    }
+  }
+
   saved = access.booking(db, user, id, :change, wall_clock.minute_at(tx.now))
   plan = edited.over(Plan(saved.stint.tool_id, saved.stint.span, saved.specimen))
   db.bookings.put(id, checked_booking(db, tx, plan, replacing: saved.stint))
@@ -87,6 +128,9 @@ pub fn check_all_fit(db: State, now: Minute) {
 
 // Gives the caller's booking for this plan, or fails with the reason that they can't have it.
 fn checked_booking(db: State, tx: Tx, plan: Plan, replacing: Stint? = none) -> Booking {
+  claim succeeds == is_allowed(db, tx.user_id, wall_clock.minute_at(tx.now), plan, replacing)
+  claim if succeeds { asked_for(db, tx.user_id, plan) == result.stint }
+
   compressor =
     db.compressor else fail calls.invalid("The owner hasn't entered the compressor's figures yet.")
   tool = db.tools.get(plan.tool_id) else fail calls.not_found("There's no such tool.")
@@ -100,6 +144,15 @@ fn checked_booking(db: State, tx: Tx, plan: Plan, replacing: Stint? = none) -> B
     stints: book.stints_near(db, span, compressor),
   }
 
+  proof nearby_stints_decide(
+    schedule.stints,
+    book.all_stints(db),
+    compressor,
+    db.hours,
+    schedule.now,
+    wanted,
+    replacing,
+  )
   if schedule.refusal(wanted, replacing) is some(refusal) {
     fail calls.invalid(schedule.explain(refusal))
   }
