@@ -16,7 +16,8 @@ pub fn guard(before: State, after: State, edit tx: Tx) {
   tx.guard_rule("a booking agrees with its tool", agrees_with_tools(before, after, now))
   tx.guard_rule("the past isn't rewritten", keeps_the_past(before, after, now))
   is_told = tells_of_losses(before, after, tx.user_id)
-  tx.guard_rule("whoever loses time to another is told", is_told)
+  kept_told = tx.keeps_rule("whoever loses time to another is told", is_told)
+  proved require kept_told
 }
 
 // A booking that's added or changed is tested for its own time, which limits.stet proves to be
@@ -53,7 +54,8 @@ fn keeps_the_past(before: State, after: State, now: Minute) -> Bool {
         and min(kept.span.end, now + 1) == min(begun.span.end, now + 1)
     }
 
-    (saved?.stint.span.start else now) >= last_mark(now)
+    span = saved?.stint.span else return true
+    last_mark(now) <= span.start and now < span.end
   })
 }
 
@@ -62,7 +64,7 @@ fn tells_of_losses(before: State, after: State, user_id: Str) -> Bool {
     held = previous?.stint else return true
     held.preparator_id == user_id
       or saved?.stint.span == held.span
-      or after.notices.has((held.preparator_id, id))
+      or after.notices.get((held.preparator_id, id))?.owner == held.preparator_id
   })
 }
 

@@ -106,9 +106,10 @@ export mutation finish(user: User, edit db: State, edit tx: Tx, seen: Seen<Slot>
   (id, now) = (seen.value.id, wall_clock.minute_at(tx.now))
   saved = access.booking(db, user, id, :finish, now)
   seen.check_unchanged(Slot(id, saved))
+  next_mark = last_mark(now) + mark
+  if saved.stint.span.end <= next_mark { return }
   var shortened = saved
-  shortened.stint.span.end = last_mark(now) + mark
-  if shortened == saved { return }
+  shortened.stint.span.end = next_mark
   db.bookings.put(id, shortened)
   notices.send(edit db, tx, id, saved, :cut_short)
 }

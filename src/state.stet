@@ -110,10 +110,29 @@ pub State is saved_state.Stored {
     )
     proved require kept_own
 
+    only_ends_others = bookings.all_changes(before.bookings, (_, previous, saved) => {
+      (some(held), some(kept)) = (previous, saved) else return true
+      held.stint.preparator_id == tx.user_id or is_remainder_of(held, kept)
+    })
+
+    kept_others =
+      tx.keeps_rule("nobody takes over or rearranges someone else's booking", only_ends_others)
+    proved require kept_others
+
     dismisses_own =
       notices.all_changes(before.notices, (key, _, kept) => kept is not none or key.0 == tx.user_id)
-    tx.guard_rule("only the person who is told can dismiss a notice", dismisses_own)
+    kept_notices = tx.keeps_rule("only the person who is told can dismiss a notice", dismisses_own)
+    proved require kept_notices
 
     booking_rules.guard(before, after, edit tx)
   }
+}
+
+// Whether `kept` is `held`, perhaps with an earlier end. Its draw follows its tool's.
+fn is_remainder_of(held: Booking, kept: Booking) -> Bool {
+  kept.stint.preparator_id == held.stint.preparator_id
+    and kept.stint.tool_id == held.stint.tool_id
+    and kept.stint.span.start == held.stint.span.start
+    and kept.stint.span.end <= held.stint.span.end
+    and kept.specimen == held.specimen
 }

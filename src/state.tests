@@ -88,6 +88,40 @@ test "only staff can touch someone else's booking" {
   expect verdict_on_saving("coming", booking("bo", 50, "14:00", "15:30")) == rule
 }
 
+test "a notice doesn't count unless the person who lost the time can open it" {
+  misaddressed = Notice {
+    cause: :cancelled,
+    by_id: "bo",
+    tool_id: "50",
+    span: between("14:00", "15:30"),
+  }
+
+  expect verdict("bo", :foreman, db => {
+    db.bookings.remove("coming")
+    db.notices.put(("ann", "coming"), Private("bo", misaddressed))
+  }) == "whoever loses time to another is told"
+}
+
+fn verdict_on_owner_saving(id: Str, saved: Booking) -> Text {
+  verdict("bo", :owner, db => {
+    db.bookings.put(id, saved)
+    tell_ann(edit db, id)
+  })
+}
+
+test "staff can end someone else's booking, but can't take it over or rearrange it" {
+  expect verdict_on_owner_saving("begun", booking("ann", 30, "09:30", "10:05")) == "ok"
+  meddled = each(
+    booking("bo", 50, "14:00", "15:30"),
+    booking("ann", 30, "14:00", "15:30"),
+    booking("ann", 50, "14:30", "15:30"),
+    booking("ann", 50, "14:00", "15:35"),
+    Booking { ..booking("ann", 50, "14:00", "15:30"), specimen: "Phacops" },
+  )
+  expect verdict_on_owner_saving("coming", meddled)
+    == "nobody takes over or rearranges someone else's booking"
+}
+
 test "no booking can overdraw the air or make a run too long" {
   expect verdict_on_saving("new", booking("bo", 30, "15:00", "16:00")) == "ok"
   expect verdict_on_saving("new", booking("bo", 70, "15:00", "16:00")) == limits_rule
@@ -132,4 +166,15 @@ test "the past isn't rewritten" {
   expect verdict_on_saving("over", booking("ann", 70, "08:00", "08:30")) == past_rule
   expect verdict_on_saving(each("new", "coming"), booking("ann", 50, "06:00", "07:00")) == past_rule
   expect verdict("ann", db => db.bookings.remove(each("over", "begun"))) == past_rule
+}
+
+// What's over isn't tested against the limits, and this would begin a run of 2 h 25 min.
+test "nothing is added that's already over" {
+  var before = sample()
+  before.bookings.put("coming", booking("ann", 50, "14:00", "16:00"))
+  var after = copy before
+  after.bookings.put("new", booking("bo", 30, "13:35", "13:37"))
+  var tx = saved_state.fake_tx("bo", monday.start_of_day() + 13h + 38m, Role.preparator.rank())
+  saved_state.run_rules(before, after, edit tx)
+  expect tx.broken_rule?.text() == past_rule
 }
