@@ -70,6 +70,32 @@ pub proof fn removing_keeps_limits(
   claim is_within_limits(earlier + later, compressor, period)
 }
 
+// Nor does anything need to be tested when a stint gives up some of its time.
+pub proof fn shortening_keeps_limits(
+  others: [Stint],
+  held: Stint,
+  kept: Stint,
+  compressor: Compressor,
+  period: Span,
+) {
+  require held.span.covers(kept.span) and kept.draw == held.draw
+  require is_within_limits(others + [held], compressor, period)
+  claim is_within_limits(others + [kept], compressor, period)
+
+  prove every run: Span {
+    if run.overlaps(period) and is_unbroken(others + [kept], compressor.rest, run) {
+      run.length() <= compressor.longest_run
+    }
+  } by {
+    longer = Span {
+      start: if run.start == kept.span.start { held.span.start } else { run.start },
+      end: if run.end == kept.span.end { held.span.end } else { run.end },
+    }
+
+    prove is_unbroken(others + [held], compressor.rest, longer)
+  }
+}
+
 // This is the harm that the limit on runs is there to prevent, put without any talk of runs: the
 // compressor never works for longer than its limit without stopping.
 pub proof fn never_works_too_long(stints: [Stint], compressor: Compressor, working: Span) {

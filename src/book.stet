@@ -106,8 +106,8 @@ proof fn counts_alike(found: [(Text, Booking)], rows: [(Text, Booking)], stint: 
   prove every row in among_found + among_rows {
     among_found.count_of(row) == among_rows.count_of(row)
   } by {
-    listed_once(found, row)
-    listed_once(rows, row)
+    listed_once(found, it => it.0, row)
+    listed_once(rows, it => it.0, row)
     prove row.1.stint == stint
     prove found.count_of(row) == rows.count_of(row)
   }
@@ -121,7 +121,7 @@ proof fn counts_its_rows(rows: [(Text, Booking)], stint: Stint) {
   claim stints_in(rows).count_of(stint) == rows.filter(row => row.1.stint == stint).size
 }
 
-proof fn listed_once(rows: [(Text, Booking)], row: (Text, Booking)) {
-  require rows.all_distinct(it => it.0)
-  claim rows.count_of(row) == Int(rows.has(row))
+pub proof fn listed_once<T: Key, K: Key>(items: [T], key: fn(T) -> K, item: T) {
+  require items.all_distinct(key)
+  claim items.count_of(item) == Int(items.has(item))
 }

@@ -3,6 +3,7 @@ import server/saved_state { Tx }
 import ../share/minutes { last_mark, Minute }
 import ../share/schedule { double_booking }
 import ./book
+import ./sound_book { has_same_past, is_sound }
 import ./state { Booking, State }
 import ./wall_clock
 
@@ -18,9 +19,16 @@ pub fn guard(before: State, after: State, edit tx: Tx) {
   is_told = tells_of_losses(before, after, tx.user_id)
   kept_told = tx.keeps_rule("whoever loses time to another is told", is_told)
   proved require kept_told
+
+  // The guards above only test the rows that changed. These are about the whole book, and are
+  // proved of every mutation without the guards' help.
+  if not tx.skips_proof {
+    proved require if is_sound(before, now) { is_sound(after, now) }
+    proved require if is_sound(before, now) { has_same_past(before, after, now) }
+  }
 }
 
-// A booking that's added or changed is tested for its own time, which limits.stet proves to be
+// A booking that's added or changed is tested for its own time, which sound_book.stet proves to be
 // enough. New figures are tested against every booking that isn't over.
 fn keeps_within_limits(before: State, after: State, now: Minute) -> Bool {
   if after.compressor != before.compressor {

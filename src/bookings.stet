@@ -11,6 +11,10 @@ import ./access
 import ./account
 import ./book
 import ./notices { Cause }
+import ./sound_book {
+  changed_rows_are_enough, is_sound, part_has_room, saving_with_room, spares_the_compressor,
+  unfinished_rows_are_enough,
+}
 import ./state { Booking, State }
 import ./wall_clock
 
@@ -41,7 +45,9 @@ export mutation reserve(edit db: State, edit tx: Tx, plan: Plan) -> Text {
 
   booking = checked_booking(db, tx, plan)
   id = tx.new_id()
+  spec stint = booking.stint
   db.bookings.insert(id, booking)
+  proof saving_with_room(old db, db, id, stint, now)
   id
 }
 
@@ -70,7 +76,10 @@ export mutation change(
 
   saved = access.booking(db, user, id, :change, wall_clock.minute_at(tx.now))
   plan = edited.over(Plan(saved.stint.tool_id, saved.stint.span, saved.specimen))
-  db.bookings.put(id, checked_booking(db, tx, plan, replacing: saved.stint))
+  booking = checked_booking(db, tx, plan, replacing: saved.stint)
+  spec stint = booking.stint
+  db.bookings.put(id, booking)
+  proof saving_with_room(old db, db, id, stint, now)
   plan
 }
 
@@ -83,22 +92,48 @@ fn Slot.new(id: Str, saved: Booking) -> Slot {
 }
 
 export mutation cancel(user: User, edit db: State, edit tx: Tx, seen: Seen<Slot>) {
-  id = seen.value.id
-  saved = access.booking(db, user, id, :cancel, wall_clock.minute_at(tx.now))
+  (id, now) = (seen.value.id, wall_clock.minute_at(tx.now))
+  saved = access.booking(db, user, id, :cancel, now)
   seen.check_unchanged(Slot(id, saved))
   db.bookings.remove(id)
   notices.send(edit db, tx, id, saved, :cancelled)
+  proof changed_rows_are_enough(old db, db, now)
 }
 
 // Cancels each booking that hasn't begun and that `is_affected`. This is for staff.
-pub fn cancel_coming(edit db: State, tx: Tx, cause: Cause, is_affected: fn(Stint) -> Bool) {
+pub fn cancel_coming(edit db: State, tx: Tx, cause: Cause, is_affected: pure fn(Stint) -> Bool) {
+  spec minute = wall_clock.minute_at(tx.now)
+  claim every id: Text {
+    db.bookings.row(id) == unless_cancelled((old db).bookings.row(id), minute, is_affected)
+  }
+
+  claim if spares_the_compressor(old db, minute) { spares_the_compressor(db, minute) }
+
   now = wall_clock.minute_at(tx.now)
-  for (id, saved) in book.unfinished(db, now) {
+  unfinished = book.unfinished(db, now)
+  for done, (id, saved) in unfinished {
+    invariant every other_id: Text {
+      held = (old db).bookings.row(other_id)
+      db.bookings.row(other_id) == held
+        or db.bookings.row(other_id) == unless_cancelled(held, now, is_affected)
+    }
+
+    invariant every i in 0..done {
+      db.bookings.row(unfinished[i].0) == unless_cancelled(unfinished[i].1, now, is_affected)
+    }
+
     if saved.stint.span.stage(now) is :coming and is_affected(saved.stint) {
       db.bookings.remove(id)
       notices.send(edit db, tx, id, saved, cause)
     }
   }
+
+  proof changed_rows_are_enough(old db, db, now)
+}
+
+spec fn unless_cancelled(held: Booking?, now: Minute, is_affected: fn(Stint) -> Bool) -> Booking? {
+  stint = try held?.stint
+  if now < stint.span.start and is_affected(stint) { none } else { held }
 }
 
 // Ends a booking at the next mark. The time that was worked stays, since the compressor did run.
@@ -110,12 +145,21 @@ export mutation finish(user: User, edit db: State, edit tx: Tx, seen: Seen<Slot>
   if saved.stint.span.end <= next_mark { return }
   var shortened = saved
   shortened.stint.span.end = next_mark
+  spec kept = shortened.stint
   db.bookings.put(id, shortened)
   notices.send(edit db, tx, id, saved, :cut_short)
+  proof {
+    if is_sound(old db, now) {
+      part_has_room(old db, id, saved.stint, kept, now)
+      saving_with_room(old db, db, id, kept, now)
+    }
+  }
 }
 
 // Refuses an owner's change, naming the first booking in its way, unless all of them still fit.
 pub fn check_all_fit(db: State, now: Minute) {
+  claim if db.compressor is not none { succeeds == spares_the_compressor(db, now) }
+
   compressor = db.compressor else return
   for (_, saved) in book.unfinished(db, now) {
     strain = book.strain_on(db, saved, compressor, now) else continue
@@ -125,6 +169,8 @@ pub fn check_all_fit(db: State, now: Minute) {
         + "{strain.explain(compressor)} Cancel it or have it moved first."
     )
   }
+
+  proof unfinished_rows_are_enough(db, now)
 }
 
 // Gives the caller's booking for this plan, or fails with the reason that they can't have it.

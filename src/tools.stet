@@ -3,6 +3,7 @@ import calls { Edit }
 import fields
 import unicode
 import server/backend { Tx, User }
+import ../share/air { Stint }
 import ../share/compressor { Flow }
 import ../share/minutes { end_text, Minute }
 import ../share/plan { Remark }
@@ -10,7 +11,7 @@ import ./access
 import ./account
 import ./book
 import ./bookings
-import ./state { State, ToolName }
+import ./state { Booking, State, ToolName }
 import ./wall_clock
 
 pub data ToolDetails { name: ToolName, purpose: Remark, draw: Flow }
@@ -58,14 +59,37 @@ export mutation change(
 }
 
 fn apply_draw(edit db: State, tool_id: Str, draw: Flow, now: Minute) {
+  claim if succeeds {
+    every id: Text {
+      db.bookings.row(id) == with_draw((old db).bookings.row(id), tool_id, draw, now)
+    }
+  }
+
   check_is_idle(db, tool_id, now)
-  for (id, booking) in book.unfinished(db, now) {
+  unfinished = book.unfinished(db, now)
+  for done, (id, booking) in unfinished {
+    invariant every other_id: Text {
+      held = (old db).bookings.row(other_id)
+      db.bookings.row(other_id) == held
+        or db.bookings.row(other_id) == with_draw(held, tool_id, draw, now)
+    }
+
+    invariant every i in 0..done {
+      db.bookings.row(unfinished[i].0) == with_draw(unfinished[i].1, tool_id, draw, now)
+    }
+
     if booking.stint.tool_id == tool_id {
       _ = db.bookings.update(id, it => { it.stint.draw = draw })
     }
   }
 
   bookings.check_all_fit(db, now)
+}
+
+spec fn with_draw(held: Booking?, tool_id: Str, draw: Flow, now: Minute) -> Booking? {
+  booking = try held
+  if booking.stint.tool_id != tool_id or booking.stint.span.end <= now { return booking }
+  Booking { ..booking, stint: Stint { ..booking.stint, draw } }
 }
 
 export mutation set_in_service(
@@ -83,6 +107,12 @@ export mutation set_in_service(
 }
 
 fn check_is_idle(db: State, tool_id: Str, now: Minute) {
+  claim succeeds == every id: Text {
+    if db.bookings.row(id)?.stint is some(held) and held.tool_id == tool_id {
+      not held.span.has(now)
+    }
+  }
+
   for (_, booking) in book.unfinished(db, now) {
     stint = booking.stint
     if stint.tool_id == tool_id and stint.span.has(now) {

@@ -1,0 +1,120 @@
+part of sound_book
+
+spec fn is_tested(stints: [Stint], stint: Stint, compressor: Compressor, now: Minute) -> Bool {
+  stint.span.left_at(now) is some(time_left) and is_within_limits(stints, compressor, time_left)
+}
+
+// Air is only drawn in some stint's time, and a run ends in its last stint's.
+proof fn own_times_are_enough(stints: [Stint], compressor: Compressor, now: Minute, period: Span) {
+  require now <= period.start
+  require every stint in stints {
+    stint.span.end <= now or is_tested(stints, stint, compressor, now)
+  }
+
+  claim is_within_limits(stints, compressor, period)
+}
+
+proof fn new_rows_are_enough(
+  earlier: [(Text, Booking)],
+  rows: [(Text, Booking)],
+  compressor: Compressor,
+  now: Minute,
+  period: Span,
+) {
+  require earlier.all_distinct(row => row.0) and rows.all_distinct(row => row.0)
+  require now <= period.start and is_within_limits(stints_in(earlier), compressor, period)
+  require every row in rows {
+    earlier.has(row) or is_tested(stints_in(rows), row.1.stint, compressor, now)
+  }
+
+  claim is_within_limits(stints_in(rows), compressor, period)
+
+  prove every minute in period.start..period.end {
+    air_in_use(stints_in(rows), minute) <= compressor.supply
+  } by {
+    if every row in rows { earlier.has(row) or not row.1.stint.span.has(minute) } {
+      old_rows_draw_no_more(earlier, rows, minute)
+    }
+  }
+
+  prove every run: Span {
+    if run.overlaps(period) and is_unbroken(stints_in(rows), compressor.rest, run) {
+      run.length() <= compressor.longest_run
+    }
+  } by {
+    if every row in rows { earlier.has(row) or not row.1.stint.span.overlaps(run) } {
+      old_stints_make_no_new_run(stints_in(earlier), stints_in(rows), compressor.rest, run)
+    }
+  }
+}
+
+proof fn old_rows_draw_no_more(earlier: [(Text, Booking)], rows: [(Text, Booking)], minute: Int) {
+  require rows.all_distinct(row => row.0)
+  require every row in rows { earlier.has(row) or not row.1.stint.span.has(minute) }
+  claim air_in_use(stints_in(rows), minute) <= air_in_use(stints_in(earlier), minute)
+  decreases rows.size
+
+  last = rows.last() else return
+  if earlier.find(last) is some(at) {
+    old_rows_draw_no_more(earlier.without(at), rows[..rows.size - 1], minute)
+  } else {
+    old_rows_draw_no_more(earlier, rows[..rows.size - 1], minute)
+  }
+}
+
+proof fn old_stints_make_no_new_run(earlier: [Stint], stints: [Stint], rest: Int, run: Span) {
+  require rest > 0 and is_unbroken(stints, rest, run)
+  require every stint in stints { earlier.has(stint) or not stint.span.overlaps(run) }
+  claim is_unbroken(earlier, rest, run)
+}
+
+spec fn is_in_another_row(db: State, id: Text, stint: Stint) -> Bool {
+  any other_id: Text { other_id != id and db.bookings.row(other_id)?.stint == stint }
+}
+
+// Two equal stints would be a double booking. So leaving out a row's stint leaves out just that
+// row.
+proof fn others_are_the_other_rows(db: State, id: Text) {
+  require has_no_double_booking(db)
+
+  spec others = all_but(all_stints(db), db.bookings.row(id)?.stint)
+  claim every stint: Stint {
+    others.count_of(stint) == Int(is_in_another_row(db, id, stint))
+  }
+
+  claim every stint in others { is_in_another_row(db, id, stint) }
+  claim every other_id: Text {
+    if other_id != id and db.bookings.row(other_id) is some(other) { others.has(other.stint) }
+  }
+
+  prove every other_id: Text {
+    if db.bookings.row(other_id) is some(other) { all_stints(db).has(other.stint) }
+  }
+
+  prove every stint: Stint {
+    others.count_of(stint) == Int(is_in_another_row(db, id, stint))
+  } by {
+    is_saved_once(db, stint)
+    prove others.has(stint) == is_in_another_row(db, id, stint)
+  }
+}
+
+proof fn splits_off(db: State, id: Text, held: Stint) {
+  require has_no_double_booking(db) and db.bookings.row(id)?.stint == held
+  claim every stint: Stint {
+    (all_but(all_stints(db), held) + [held]).count_of(stint) == all_stints(db).count_of(stint)
+  }
+
+  prove all_stints(db).has(held)
+
+  is_saved_once(db, held)
+}
+
+proof fn is_saved_once(db: State, stint: Stint) {
+  require has_no_double_booking(db)
+  claim all_stints(db).count_of(stint) == Int(all_stints(db).has(stint))
+
+  prove db.bookings.entries().all_distinct(row => row.0)
+
+  listed_once(all_stints(db), it => it, stint)
+}
