@@ -17,10 +17,21 @@ pub spec fn is_unbroken(stints: [Stint], rest: Int, span: Span) -> Bool {
     and every minute in span.start + 1..span.end { not has_rested(stints, rest, minute) }
 }
 
+// Whether `span` is a whole run, with a full rest between it and any stint that isn't in it.
+pub spec fn is_run(stints: [Stint], rest: Int, span: Span) -> Bool {
+  is_unbroken(stints, rest, span) and every stint in stints {
+    span.covers(stint.span) or are_a_rest_apart(stint.span, span, rest)
+  }
+}
+
+pub spec fn are_a_rest_apart(one: Span, other: Span, rest: Int) -> Bool {
+  one.end + rest <= other.start or other.end + rest <= one.start
+}
+
 // Gives the runs in order. Each includes its short pauses.
 pub fn runs(stints: [Stint], rest: Int) -> List<Span> {
   require rest > 0
-  claim every run in result { is_unbroken(stints, rest, run) }
+  claim every run in result { is_run(stints, rest, run) }
   claim every stint in stints {
     any run in result { run.covers(stint.span) }
   }
@@ -94,4 +105,37 @@ proof fn lies_in_one_run(stints: [Stint], rest: Int, found: [Span], span: Span) 
   if not is_unbroken(stints, rest, span) { return }
   first = found.first_where(run => run.has(span.start)) else return
   prove has_rested(stints, rest, first.end + rest)
+}
+
+// A stint that lies inside a run leaves every run as it was.
+pub proof fn alongside_adds_nothing(stints: [Stint], added: Stint, rest: Int, run: Span) {
+  require rest > 0 and is_run(stints, rest, run) and run.covers(added.span)
+  claim every span: Span {
+    is_run(stints + [added], rest, span) == is_run(stints, rest, span)
+  }
+
+  prove every minute: Int {
+    has_rested(stints + [added], rest, minute) == has_rested(stints, rest, minute)
+  }
+
+  prove is_run(stints + [added], rest, run)
+  prove every span: Span {
+    if is_run(stints, rest, span) { is_run(stints + [added], rest, span) }
+  } by {
+    runs_are_apart(stints, rest, run, span)
+  }
+
+  prove every span: Span {
+    if is_run(stints + [added], rest, span) { is_run(stints, rest, span) }
+  } by {
+    runs_are_apart(stints + [added], rest, run, span)
+  }
+}
+
+pub proof fn runs_are_apart(stints: [Stint], rest: Int, one: Span, other: Span) {
+  require rest > 0 and is_run(stints, rest, one) and is_run(stints, rest, other)
+  claim one == other or are_a_rest_apart(one, other, rest)
+
+  prove has_rested(stints, rest, one.start) and has_rested(stints, rest, other.start)
+  prove has_rested(stints, rest, one.end + rest) and has_rested(stints, rest, other.end + rest)
 }

@@ -2,7 +2,7 @@
 // out their own numbers and sums, so that a slip in schedule.stet can't change them too.
 import ./air { Stint }
 import ./compressor { Compressor }
-import ./limits { is_within_limits }
+import ./limits { is_within_limits, shortening_keeps_limits }
 import ./minutes { Minute, Span }
 import ./reach { agree_near, reach_is_enough }
 import ./schedule { Hours }
@@ -87,5 +87,27 @@ pub proof fn nearby_stints_decide(
     all_but(whole, replacing) + [wanted],
     compressor,
     time_left,
+  )
+}
+
+// If a new booking is allowed, then so is any part of it that's still to come.
+pub proof fn part_may_be_booked(
+  stints: [Stint],
+  compressor: Compressor,
+  hours: Hours,
+  now: Minute,
+  wanted: Stint,
+  part: Span,
+) {
+  require may_book(stints, compressor, hours, now, wanted, none)
+  require wanted.span.covers(part) and now <= wanted.span.start
+  claim may_book(stints, compressor, hours, now, Stint { ..wanted, span: part }, none)
+
+  shortening_keeps_limits(
+    all_but(stints, none),
+    wanted,
+    Stint { ..wanted, span: part },
+    compressor,
+    part,
   )
 }
