@@ -5,10 +5,12 @@ import ../share/air { Stint }
 import ../share/compressor { Compressor }
 import ../share/minutes { day_length, day_of, midnight, Minute, Span, whole_day }
 import ../share/plan { Remark }
+import ../share/reach { agree_near }
 import ../share/runs { runs }
 import ../share/schedule { Hours }
 import ./access
 import ./account
+import ./book
 import ./state { Booking, State }
 import ./tools { Tool }
 import ./wall_clock
@@ -41,6 +43,27 @@ pub data DayRuns { key day: Date, runs: List<Span> }
 
 // Gives today's sheet unless another day is asked for, and none until there's a compressor.
 export query of_day(user: User, db: State, moment: Now, asked_for: Date?) -> Sheet? {
+  claim if succeeds and result is some(sheet) {
+    sheet.hours == db.hours
+      and sheet.now == wall_clock.minute_at(moment)
+      and sheet.viewer_id == user.id
+      and sheet.day == (asked_for else day_of(sheet.now))
+  }
+
+  // The page is sent every booking that it needs to judge any time on that day.
+  claim if succeeds and result is some(sheet) {
+    every span: Span {
+      if whole_day(sheet.day).covers(span) {
+        agree_near(
+          sheet.entries.map(entry => entry.stint),
+          book.all_stints(db),
+          sheet.compressor,
+          span,
+        )
+      }
+    }
+  }
+
   now = wall_clock.minute_at(moment)
   day = asked_for else day_of(now)
   compressor = try workshop.compressor_on(db, day)
@@ -84,6 +107,8 @@ export query mine(user: User, db: State, moment: Now) -> Mine {
 }
 
 fn entries(db: State, user: User, now: Minute, bookings: [(Text, Booking)]) -> List<Entry> {
+  claim is_permutation(result.map(entry => entry.stint), book.stints_in(bookings))
+
   unsorted = bookings.map(((id, booking)) => Entry {
     id,
     stint: booking.stint,
