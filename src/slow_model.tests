@@ -1,0 +1,143 @@
+// A slow and plain bench book, written from NOTES.md, for book.tests to compare the server with. It
+// keeps every booking in one list, walks them a minute at a time, and calls none of the app's code.
+// Each change gives the book as it would then be, or none if it's refused.
+import ../share/compressor { Compressor }
+import ../share/schedule { Hours }
+
+pub data Work { id: Text, person: Text, tool: Text, start: Int, end: Int, draw: Int }
+
+pub data Model {
+  now: Int,
+  figures: Compressor,
+  hours: Hours,
+  staff: List<Text>,
+  draws: Map<Text, Int>,  // by tool
+  out_of_service: List<Text> = [],
+  booked: List<Work> = [],
+  told: List<(Text, Text)> = [],  // who has a notice, and about which booking
+}
+
+pub fn Model.reserve(self, wanted: Work) -> Model? {
+  if not @may_start(wanted) or not @is_open_for(wanted) { return none }
+  Model { ..self, booked: @booked + [wanted] }.if_possible()
+}
+
+pub fn Model.change(self, held: Work, wanted: Work) -> Model? {
+  is_in_time = if held.start > @now {
+    @may_start(wanted)
+  } else {
+    (wanted.start, wanted.tool) == (held.start, held.tool) and min(held.end, wanted.end) > @now
+  }
+
+  is_open = @is_open_for(wanted) or (held.start <= wanted.start and wanted.end <= held.end)
+  if wanted.person != held.person or not is_in_time or not is_open { return none }
+  Model { ..self, booked: @booked.filter(it => it != held) + [wanted] }.if_possible()
+}
+
+pub fn Model.cancel(self, caller: Str, held: Work) -> Model? {
+  if held.start <= @now or not @may_end(caller, held) { return none }
+  @cancel_coming(caller, it => it == held)
+}
+
+pub fn Model.finish(self, caller: Str, held: Work) -> Model? {
+  if not @is_under_way(held) or not @may_end(caller, held) { return none }
+  finished = Work { ..held, end: (@now / 5 + 1) * 5 }
+  var next = Model { ..self, booked: @booked.filter(it => it != held) + [finished] }
+  if finished != held and caller != held.person { next.told.push((held.person, held.id)) }
+  next
+}
+
+pub fn Model.set_figures(self, figures: Compressor) -> Model? {
+  Model { ..self, figures }.if_possible()
+}
+
+pub fn Model.set_draw(self, tool: Str, draw: Int) -> Model? {
+  if @draws.get(tool) != draw and @is_in_use(tool) { return none }
+  var next = copy self
+  next.draws[tool] = draw
+  for edit work in next.booked {
+    if work.tool == tool and work.start > @now { work.draw = draw }
+  }
+
+  next.if_possible()
+}
+
+pub fn Model.set_in_service(self, caller: Str, tool: Str, is_in_service: Bool) -> Model? {
+  var next = Model { ..self, out_of_service: @out_of_service.filter(it => it != tool) }
+  if is_in_service { return next }
+  if @is_in_use(tool) { return none }
+  next.out_of_service.push(tool)
+  next.cancel_coming(caller, it => it.tool == tool)
+}
+
+pub fn Model.cancel_coming(self, caller: Str, is_affected: fn(Work) -> Bool) -> Model {
+  lost = @booked.filter(it => it.start > @now and is_affected(it))
+  Model {
+    ..self,
+    booked: @booked.filter(it => not lost.has(it)),
+    told: @told + lost.filter(it => it.person != caller).map(it => (it.person, it.id)),
+  }
+}
+
+// Gives each run's first minute and its end.
+pub fn Model.runs(self) -> List<(Int, Int)> {
+  var found = List<(Int, Int)>(), idle_for: Int = @figures.rest
+  (first, air) = @air_by_minute()
+  for offset, drawn in air {
+    if drawn == 0 {
+      idle_for += 1
+      continue
+    }
+
+    if idle_for >= @figures.rest { found.push((first + offset, 0)) }
+    found[found.size - 1].1 = first + offset + 1
+    idle_for = 0
+  }
+
+  found
+}
+
+// Gives the book's first minute, and the air that's drawn in each one from then until its last.
+fn Model.air_by_minute(self) -> (Int, List<Int>) {
+  first = @booked.map(it => it.start).min() else 0
+  var air = List.filled((@booked.map(it => it.end).max() else 0) - first, 0)
+  for work in @booked {
+    for minute in work.start..work.end { air[minute - first] += work.draw }
+  }
+
+  (first, air)
+}
+
+// Gives this book if the compressor, the tools and the people can do what's in it from now on.
+fn Model.if_possible(self) -> Model? {
+  (first, air) = @air_by_minute()
+  for offset, drawn in air {
+    if first + offset >= @now and drawn > @figures.supply { return none }
+  }
+
+  if @runs().any(((start, end)) => end > @now and end - start > @figures.longest_run) {
+    return none
+  }
+
+  for work in @booked {
+    if work.end > @now and @out_of_service.has(work.tool) { return none }
+    at_its_start = @booked.filter(it => it.start <= work.start and work.start < it.end)
+    if at_its_start.count(it => it.tool == work.tool or it.person == work.person) > 1 {
+      return none
+    }
+  }
+
+  self
+}
+
+fn Model.may_start(self, wanted: Work) -> Bool {
+  wanted.start > @now - 5 and wanted.start / 1440 <= @now / 1440 + 90
+}
+
+fn Model.is_open_for(self, wanted: Work) -> Bool {
+  @hours.opens <= wanted.start % 1440 and (wanted.end - 1) % 1440 < @hours.closes
+}
+
+fn Model.may_end(self, caller: Str, held: Work) -> Bool { caller == held.person or @staff.has(caller) }
+fn Model.is_under_way(self, work: Work) -> Bool { work.start <= @now < work.end }
+fn Model.is_in_use(self, tool: Str) -> Bool { @booked.any(it => it.tool == tool and @is_under_way(it)) }
