@@ -5,7 +5,7 @@ import calls { Edit, Seen }
 import random
 import server/scenarios { TestClient, wait }
 import ../share/limits { usual }
-import ../share/minutes { at, day_of }
+import ../share/minutes { at, between, day_of }
 import ../share/plan { Plan }
 import ../share/schedule { Hours, Schedule }
 import ./account { signed_in }
@@ -335,4 +335,14 @@ test "the server allows just what a slow model does" with scenarios {
       expect game.met.has(case)
     }
   })
+}
+
+test "the longest booking is found in its first and last minutes, and not outside them" {
+  stint = Stint { preparator_id: "ann", tool_id: "pen", span: between("24:00", "48:00"), draw: 30 }
+  var db = State {}
+  db.bookings.put("all day", Booking { stint, specimen: "" })
+  found = ["23:59", "24:00", "47:59", "48:00"].map(
+    it => during(db, Span { start: at(it), end: at(it) + 1 }).size
+  )
+  expect found == [0, 1, 1, 0]
 }

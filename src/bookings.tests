@@ -2,7 +2,9 @@
 import tasks
 import time { Date }
 import server/scenarios { anonymous, kill, start, wait }
-import ../share/minutes { tuesday }
+import ../share/compressor { Compressor }
+import ../share/limits { usual }
+import ../share/minutes { tuesday, whole_day }
 import ./account { signed_in }
 import ./fixtures {
   add_tool, booked, entries_for, make_booking, open_shop, planned, reserving, seen, set_hours,
@@ -10,6 +12,7 @@ import ./fixtures {
 import ./people { invited }
 import ./main { play }
 import ./sheets
+import ./workshop
 
 with scenarios
 
@@ -73,6 +76,28 @@ test "midnight doesn't end a run" {
     make_booking(shop.hassan, shop.pen, "00:25", "00:30", tuesday)
     expect shop.hassan.send(reserving(shop.pen, "22:25", "22:30")) fails e
       and e.message.contains("would run 22:25–00:30")
+  })
+}
+
+test "a booking of a whole day is found from either side, even across a rest of a whole day" {
+  play(() => {
+    shop = open_shop()
+    set_hours(shop, "00:00", "24:00")
+    rest = each(5, 24 * 60)
+    figures = Compressor { ..usual, longest_run: 24 * 60, rest }
+    _ = shop.owner.send(Server.workshop.set_compressor(Edit.of(some(usual), figures)))
+    thursday = Date { year: 2027, month: 3, day: 4 }
+    make_booking(shop.amina, shop.pen, "00:00", "24:00", thursday)
+    held = whole_day(thursday)
+    for (from, status) in [
+      (held.start - rest, 400),
+      (held.start - rest - 5, 200),
+      (held.end + rest - 5, 400),
+      (held.end + rest, 200),
+    ] {
+      call = Server.bookings.reserve(Plan(shop.pen, Span { start: from, end: from + 5 }))
+      expect shop.hassan.post_call(call).status() == status
+    }
   })
 }
 

@@ -2,7 +2,7 @@
 import test_tabs { BrowserTab, css }
 import server/scenarios { becomes_true, wait }
 import ../../share/minutes { tuesday }
-import ../fixtures { booked, busy_shop, make_booking, open_shop }
+import ../fixtures { booked, busy_shop, make_booking, open_shop, set_hours }
 import ../main { play }
 import ../tools
 
@@ -61,6 +61,20 @@ test "a plan for another day is judged by that day's bookings" {
     choose(tab, "Pen · 30 L/min", "10:00", "11:00")
     tab.type("Day", "2027-03-02")
     expect forecast(tab) == ["Someone else has that tool 10:00–11:00."]
+  })
+}
+
+test "the form and the openings count a run that began the night before" {
+  play(() => {
+    shop = open_shop()
+    set_hours(shop, "00:00", "24:00")
+    make_booking(shop.hassan, shop.pen, "22:30", "23:55")
+    tab = shop.amina.open_tab("/?day=2027-03-02")
+    expect tab.texts(css(".openings strong"))[..2] == ["00:00–00:25", "00:25–02:25"]
+    choose(tab, "Pen · 30 L/min", "00:20", "00:35")
+    expect forecast(tab)[0].starts_with("The compressor would run 22:30–00:35")
+    tab.click("As long as fits")
+    expect forecast(tab)[0] == "It fits, in a run 22:30–00:30."
   })
 }
 
