@@ -8,6 +8,7 @@ import ./account { joined, signed_in }
 import ./bookings
 import ./fixtures { add_tool, open_shop, planned, reserving, Shop }
 import ./main { play }
+import ./notices
 import ./people { invited }
 import ./workshop
 
@@ -39,6 +40,22 @@ test "only staff can tell what a member's email address is" with scenarios {
     )
 
     use_the_book(amina, owner, pen)
+  })
+}
+
+test "nobody else can tell whether someone still has a notice" with scenarios {
+  set_time_limit(5m)
+  two_worlds.run(play, worlds => {
+    Shop { owner, amina, hassan, pen, .. } = open_shop()
+    lost = reserve_slot(amina, pen, "14:00", "15:00")
+    owner.send(Server.bookings.cancel(lost))
+    _ = worlds.secretly(
+      owner: amina,
+      outsiders: [hassan, owner, anonymous()],
+      () => amina.post_call(Server.notices.dismiss(lost.value.id)),
+    )
+
+    use_the_book(hassan, owner, pen)
   })
 }
 

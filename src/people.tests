@@ -41,6 +41,17 @@ test "an owner invites someone as a foreman, demotes them, and disables them"
   })
 }
 
+test "a foreman invites a preparator, and disables one" with scenarios {
+  play(() => {
+    ((ann, _), (bo, bo_id)) = (invited("ann", :foreman), invited("bo"))
+    ann.send(Server.people.invite("cy", "cy@example.com", :preparator))
+    expect ann.send(Server.people.list()).filter(it => it.is_invited).map(it => it.name) == ["cy"]
+    expect ann.send(Server.people.set_role(bo_id, :foreman)) fails e and e.kind is :forbidden
+    ann.send(Server.people.set_disabled(bo_id, true))
+    expect bo.send(Server.people.list()) fails e and e.kind is :signed_out
+  })
+}
+
 test "a foreman can't give a role, or change their equals or an owner" with scenarios {
   play(() => {
     ((ann, _), _) = (invited("ann", :foreman), invited("bo", :foreman))

@@ -1,3 +1,4 @@
+import tasks
 import test_tabs { css }
 import server/scenarios { TestClient, wait }
 import ./account { signed_in }
@@ -51,6 +52,28 @@ test "a tool isn't changed under someone's hand, and its past bookings keep thei
     wait(35m)
     set_draw(shop.owner, shop.pen, 90)
     expect entries_for(shop.owner)[1].stint.draw == 30
+  })
+}
+
+test "if the owner raises a tool's draw as someone books beside it, just one of them succeeds" {
+  play(() => {
+    shop = open_shop()
+    make_booking(shop.hassan, shop.pen, "10:00", "11:00")
+    pen = ToolDetails { name: "Pen", purpose: "", draw: 30 }
+    raising = Server.tools.change(shop.pen, Edit.of(pen, ToolDetails { ..pen, draw: 31 }))
+    simulate(only: [], () => {
+      replies = tasks.map_index(2, i => {
+        if i == 0 {
+          shop.owner.post_call(raising)
+        } else {
+          shop.amina.post_call(reserving(shop.blaster, "10:00", "11:00"))
+        }
+      })
+
+      expect replies.map(reply => reply.status()).sorted() == [200, 400]
+      air = entries_for(shop.owner).sum(entry => entry.stint.draw)
+      expect air == if replies[0].status() == 200 { 31 } else { 100 }
+    })
   })
 }
 
