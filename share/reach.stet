@@ -28,6 +28,7 @@ pub proof fn reach_is_enough(part: [Stint], whole: [Stint], compressor: Compress
     draws_the_same(part, whole, minute)
   }
 
+  // A run that's too long in either list shows in the other.
   if rests_in_time(part, compressor, during) { rests_carry_over(part, whole, compressor, during) }
   if rests_in_time(whole, compressor, during) { rests_carry_over(whole, part, compressor, during) }
 }
@@ -39,6 +40,7 @@ proof fn draws_the_same(part: [Stint], whole: [Stint], minute: Int) {
 
   claim air_in_use(part, minute) == air_in_use(whole, minute)
 
+  // Only the stints at work draw air, and both lists have the same ones.
   prove is_permutation(
     part.filter(it => it.span.has(minute)),
     whole.filter(it => it.span.has(minute)),

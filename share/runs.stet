@@ -114,10 +114,7 @@ pub proof fn alongside_adds_nothing(stints: [Stint], added: Stint, rest: Int, ru
     is_run(stints + [added], rest, span) == is_run(stints, rest, span)
   }
 
-  prove every minute: Int {
-    has_rested(stints + [added], rest, minute) == has_rested(stints, rest, minute)
-  }
-
+  // Its own run stays, and before or after, every other run is a full rest away from that one.
   prove is_run(stints + [added], rest, run)
   prove every span: Span {
     if is_run(stints, rest, span) { is_run(stints + [added], rest, span) }

@@ -6,6 +6,8 @@ import ../share/minutes { day_length, Minute, Span }
 import ../share/reach { agree_near, reach_is_enough }
 import ./state { Booking, State }
 
+part proofs/book
+
 // What the claims mean by the whole book.
 pub spec fn all_stints(db: State) -> [Stint] { stints_in(db.bookings.entries()) }
 
@@ -90,38 +92,4 @@ pub fn strain_on(db: State, booking: Booking, compressor: Compressor, now: Minut
   nearby = stints_near(db, time_left, compressor)
   proof reach_is_enough(nearby, all_stints(db), compressor, time_left)
   strain(nearby, compressor, time_left)
-}
-
-proof fn counts_alike(found: [(Text, Booking)], rows: [(Text, Booking)], stint: Stint) {
-  require found.all_distinct(row => row.0) and rows.all_distinct(row => row.0)
-  require every row in found { rows.has(row) }
-  require every row in rows {
-    if row.1.stint == stint { found.has(row) }
-  }
-
-  claim stints_in(found).count_of(stint) == stints_in(rows).count_of(stint)
-
-  among_found = found.filter(row => row.1.stint == stint)
-  among_rows = rows.filter(row => row.1.stint == stint)
-  prove every row in among_found + among_rows {
-    among_found.count_of(row) == among_rows.count_of(row)
-  } by {
-    listed_once(found, it => it.0, row)
-    listed_once(rows, it => it.0, row)
-    prove row.1.stint == stint
-    prove found.count_of(row) == rows.count_of(row)
-  }
-
-  prove is_permutation(among_found, among_rows)
-  counts_its_rows(found, stint)
-  counts_its_rows(rows, stint)
-}
-
-proof fn counts_its_rows(rows: [(Text, Booking)], stint: Stint) {
-  claim stints_in(rows).count_of(stint) == rows.filter(row => row.1.stint == stint).size
-}
-
-pub proof fn listed_once<T: Key, K: Key>(items: [T], key: fn(T) -> K, item: T) {
-  require items.all_distinct(key)
-  claim items.count_of(item) == Int(items.has(item))
 }

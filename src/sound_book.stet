@@ -5,9 +5,9 @@ import ../share/compressor { Compressor }
 import ../share/limits { is_within_limits, shortening_keeps_limits }
 import ../share/minutes { Minute, Span }
 import ../share/reach { reach_is_enough }
-import ../share/runs { has_rested, is_unbroken }
+import ../share/runs { is_unbroken }
 import ../share/terms { all_but, are_apart, has_room }
-import ./book { all_stints, listed_once, stints_in }
+import ./book { all_stints, stints_in }
 import ./state { Booking, State }
 
 part proofs/sound_book
@@ -101,10 +101,6 @@ pub proof fn changed_rows_are_enough(before: State, after: State, now: Minute) {
   prove every period: Span {
     if now <= period.start { is_within_limits(all_stints(after), compressor, period) }
   } by {
-    prove every (id, saved) in after.bookings.entries() {
-      if before.bookings.row(id) == saved { before.bookings.entries().has((id, saved)) }
-    }
-
     new_rows_are_enough(
       before.bookings.entries(),
       after.bookings.entries(),
@@ -122,13 +118,6 @@ pub proof fn unfinished_rows_are_enough(db: State, now: Minute) {
   }
 
   claim spares_the_compressor(db, now)
-
-  compressor = db.compressor else return
-  prove every period: Span {
-    if now <= period.start { is_within_limits(all_stints(db), compressor, period) }
-  } by {
-    own_times_are_enough(all_stints(db), compressor, now, period)
-  }
 }
 
 // Whether the only difference that matters is that `id` now has this stint.
@@ -161,13 +150,11 @@ pub proof fn saving_with_room(before: State, after: State, id: Text, wanted: Sti
   time_left = wanted.span.left_at(now) else return
   others = all_but(all_stints(before), before.bookings.row(id)?.stint)
   others_are_the_other_rows(before, id)
-  prove has_no_double_booking(after)
   others_are_the_other_rows(after, id)
   prove every stint: Stint {
     others.count_of(stint) == all_but(all_stints(after), wanted).count_of(stint)
   }
 
-  splits_off(after, id, wanted)
   reach_is_enough(others + [wanted], all_stints(after), figures, time_left)
   changed_rows_are_enough(before, after, now)
 }
@@ -185,7 +172,6 @@ pub proof fn part_has_room(db: State, id: Text, held: Stint, kept: Stint, now: M
   time_left = kept.span.left_at(now) else return
   others = all_but(all_stints(db), held)
   others_are_the_other_rows(db, id)
-  splits_off(db, id, held)
   reach_is_enough(others + [held], all_stints(db), figures, time_left)
   shortening_keeps_limits(others, held, kept, figures, time_left)
 }

@@ -50,11 +50,6 @@ pub fn openings(
   open_hours = schedule.hours.on(day)
   first = max(open_hours.start, last_mark(schedule.now + mark - 1))
   prove first.floor_mod(5) == 0 and schedule.now <= first
-  prove every span: Span {
-    if is_on_offer(schedule, day, newcomer(tool_id, draw, span)) {
-      first <= span.start and span.end <= open_hours.end
-    }
-  }
 
   var found = List<Opening>()
   for start in first..open_hours.end by mark {

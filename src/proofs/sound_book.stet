@@ -4,16 +4,6 @@ spec fn is_tested(stints: [Stint], stint: Stint, compressor: Compressor, now: Mi
   stint.span.left_at(now) is some(time_left) and is_within_limits(stints, compressor, time_left)
 }
 
-// Air is only drawn in some stint's time, and a run ends in its last stint's.
-proof fn own_times_are_enough(stints: [Stint], compressor: Compressor, now: Minute, period: Span) {
-  require now <= period.start
-  require every stint in stints {
-    stint.span.end <= now or is_tested(stints, stint, compressor, now)
-  }
-
-  claim is_within_limits(stints, compressor, period)
-}
-
 proof fn new_rows_are_enough(
   earlier: [(Text, Booking)],
   rows: [(Text, Booking)],
@@ -99,22 +89,7 @@ proof fn others_are_the_other_rows(db: State, id: Text) {
   }
 }
 
-proof fn splits_off(db: State, id: Text, held: Stint) {
-  require has_no_double_booking(db) and db.bookings.row(id)?.stint == held
-  claim every stint: Stint {
-    (all_but(all_stints(db), held) + [held]).count_of(stint) == all_stints(db).count_of(stint)
-  }
-
-  prove all_stints(db).has(held)
-
-  is_saved_once(db, held)
-}
-
 proof fn is_saved_once(db: State, stint: Stint) {
   require has_no_double_booking(db)
   claim all_stints(db).count_of(stint) == Int(all_stints(db).has(stint))
-
-  prove db.bookings.entries().all_distinct(row => row.0)
-
-  listed_once(all_stints(db), it => it, stint)
 }

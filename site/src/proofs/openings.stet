@@ -32,7 +32,6 @@ proof fn slots_are_enough(
       newcomer(tool_id, draw, span),
       slot,
     )
-    prove is_on_offer(schedule, day, newcomer(tool_id, draw, slot))
   }
 }
 
