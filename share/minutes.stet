@@ -18,7 +18,12 @@ pub data Span { start: Minute, end: Minute } where start < end
 
 pub fn Span.length(self) -> Int { @end - @start }
 pub fn Span.has(self, minute: Int) -> Bool { @start <= minute < @end }
-pub fn Span.covers(self, other: Span) -> Bool { @start <= other.start and other.end <= @end }
+
+pub fn Span.covers(self, other: Span) -> Bool {
+  claim result == (min(@start, other.start) == @start and max(@end, other.end) == @end)
+
+  @start <= other.start and other.end <= @end
+}
 
 pub fn Span.overlaps(self, other: Span) -> Bool {
   claim result == (max(@start, other.start) < min(@end, other.end))
@@ -40,6 +45,8 @@ pub fn Span.left_at(self, now: Minute) -> Span? {
 pub fn midnight(day: Date) -> Minute { day.day_number() * day_length }
 
 pub fn whole_day(day: Date) -> Span {
+  claim result.start == day.day_number() * 1440 and result.end == result.start + 1440
+
   Span { start: midnight(day), end: midnight(day) + day_length }
 }
 

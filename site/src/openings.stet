@@ -29,12 +29,12 @@ pub fn openings(
   viewer_id: Str,
 ) -> List<Opening> {
   claim every opening in result {
-    opening.tool_id == tool_id and is_on_offer(schedule, day, newcomer(tool_id, draw, opening.span))
+    opening.tool_id == tool_id and is_on_offer(schedule, day, offered(tool_id, draw, opening.span))
   }
 
   // None is missed: each minute of any booking that could be made is in an opening.
   claim every span: Span {
-    if is_on_offer(schedule, day, newcomer(tool_id, draw, span)) {
+    if is_on_offer(schedule, day, offered(tool_id, draw, span)) {
       every minute in span.start..span.end {
         any opening in result { opening.span.has(minute) }
       }
@@ -43,7 +43,7 @@ pub fn openings(
 
   claim every i in 1..result.size { result[i - 1].span.end <= result[i].span.start }
   claim every opening in result {
-    is_as_labelled(schedule, newcomer(tool_id, draw, opening.span), opening.kind, viewer_id)
+    is_as_labelled(schedule, offered(tool_id, draw, opening.span), opening.kind, viewer_id)
   }
 
   all_runs = runs(schedule.stints, schedule.compressor.rest)
@@ -57,7 +57,7 @@ pub fn openings(
     invariant every opening in found {
       opening.tool_id == tool_id
         and opening.span.end <= start
-        and is_on_offer(schedule, day, newcomer(tool_id, draw, opening.span))
+        and is_on_offer(schedule, day, offered(tool_id, draw, opening.span))
     }
 
     invariant every opening in found {
@@ -67,7 +67,7 @@ pub fn openings(
     invariant every span: Span {
       if span.end <= start
           and span.length() == 5
-          and is_on_offer(schedule, day, newcomer(tool_id, draw, span)) {
+          and is_on_offer(schedule, day, offered(tool_id, draw, span)) {
         any opening in found { opening.span.covers(span) }
       }
     }
@@ -89,7 +89,7 @@ pub fn openings(
   }
 
   prove every span: Span {
-    if is_on_offer(schedule, day, newcomer(tool_id, draw, span)) {
+    if is_on_offer(schedule, day, offered(tool_id, draw, span)) {
       every minute in span.start..span.end {
         any opening in found { opening.span.has(minute) }
       }
@@ -99,12 +99,17 @@ pub fn openings(
   }
 
   prove every opening in found {
-    is_as_labelled(schedule, newcomer(tool_id, draw, opening.span), opening.kind, viewer_id)
+    is_as_labelled(schedule, offered(tool_id, draw, opening.span), opening.kind, viewer_id)
   } by {
-    label_is_true(schedule, all_runs, newcomer(tool_id, draw, opening.span), viewer_id)
+    label_is_true(schedule, all_runs, offered(tool_id, draw, opening.span), viewer_id)
   }
 
   found
+}
+
+// The claims don't call `newcomer`, since a slip in that would then change them too.
+spec fn offered(tool_id: Str, draw: Flow, span: Span) -> Stint {
+  Stint { preparator_id: "", tool_id, span, draw }
 }
 
 spec fn is_allowed(schedule: Schedule, wanted: Stint) -> Bool {

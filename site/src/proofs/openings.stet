@@ -9,9 +9,9 @@ proof fn slots_are_enough(
   found: [Opening],
   span: Span,
 ) {
-  require is_on_offer(schedule, day, newcomer(tool_id, draw, span))
+  require is_on_offer(schedule, day, offered(tool_id, draw, span))
   require every slot: Span {
-    if slot.length() == 5 and is_on_offer(schedule, day, newcomer(tool_id, draw, slot)) {
+    if slot.length() == 5 and is_on_offer(schedule, day, offered(tool_id, draw, slot)) {
       any opening in found { opening.span.covers(slot) }
     }
   }
@@ -29,7 +29,7 @@ proof fn slots_are_enough(
       schedule.compressor,
       schedule.hours,
       schedule.now,
-      newcomer(tool_id, draw, span),
+      offered(tool_id, draw, span),
       slot,
     )
   }
