@@ -20,7 +20,7 @@ Who may do what:
 
 7. A visitor sees nothing but the sign-in form.
 8. A preparator sees the whole book. They book only in their own name, and change only their own bookings.
-9. A foreman can also cancel or end anyone's booking, and invite or disable preparators. Only foremen and owners see email addresses.
+9. A foreman can also cancel or end anyone's booking, and invite or disable preparators. Nobody can take over another's booking, move it or make it longer. Only foremen and owners see email addresses.
 10. Only an owner sets the compressor's figures, the opening hours and the tools, or gives out roles.
 11. Someone whose booking is cancelled or ended by another person is told. Only they can see or dismiss that notice.
 
@@ -34,4 +34,4 @@ Who may do what:
 - Taking a tool out of service cancels its coming bookings, and is refused while it's in use. Disabling a person cancels theirs.
 - A person's log of their bench time goes back 90 days. Older days can still be opened in the book.
 - No two tools have the same name, and a tool is never deleted.
-- A past day is drawn with the compressor's figures as they were at the end of that day.
+- A past day is drawn with the compressor's figures as they were at the end of that day. If they had been tightened, a run across midnight may be shown without its far end.
