@@ -138,6 +138,12 @@ fn Model.is_open_for(self, wanted: Work) -> Bool {
   @hours.opens <= wanted.start % 1440 and (wanted.end - 1) % 1440 < @hours.closes
 }
 
-fn Model.may_end(self, caller: Str, held: Work) -> Bool { caller == held.person or @staff.has(caller) }
+fn Model.may_end(self, caller: Str, held: Work) -> Bool {
+  caller == held.person or @staff.has(caller)
+}
+
 fn Model.is_under_way(self, work: Work) -> Bool { work.start <= @now < work.end }
-fn Model.is_in_use(self, tool: Str) -> Bool { @booked.any(it => it.tool == tool and @is_under_way(it)) }
+
+fn Model.is_in_use(self, tool: Str) -> Bool {
+  @booked.any(it => it.tool == tool and @is_under_way(it))
+}
