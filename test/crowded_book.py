@@ -1,6 +1,6 @@
 #!/usr/bin/env python3
-"""Six people book every five minutes of three weeks, side by side, on the built server. The owner
-then has to be able to change the compressor's figures."""
+"""Six people book every five minutes of three weeks, side by side, on the built server. Each call
+that reads or changes many bookings then has to be quick, since the others wait for it."""
 import datetime
 import time
 from concurrent.futures import ThreadPoolExecutor
@@ -19,12 +19,32 @@ def book_every_mark(person, tool_id):
             person.succeed("bookings/reserve", plan={"tool_id": tool_id, "day": day, "from": start, "until": start + 5})
 
 
+def calls_about_many_bookings(tool_ids, person_id):
+    figures = [FIGURES, {**FIGURES, "supply": 190}, {**FIGURES, "longest_run": 1440, "rest": 840}]
+    for was, now in zip(figures, figures[1:]):
+        yield "workshop/set_compressor", {"change": {"was": was, "now": now}}
+    yield "sheets/of_day", {"asked_for": str(datetime.date.today() + datetime.timedelta(10))}
+    yield "workshop/set_hours", {"change": {"was": {"opens": 480, "closes": 1080}, "now": {"opens": 0, "closes": 60}}}
+    yield "tools/add", {"details": {**TOOLS[0], "name": "Needle"}}
+    yield "tools/change", {"id": tool_ids[0], "edited": {"was": TOOLS[0], "now": {**TOOLS[0], "draw": 40}}}
+    yield "tools/set_in_service", {"id": tool_ids[1], "is_in_service": False}
+    yield "people/set_disabled", {"id": person_id, "is_disabled": True}
+
+
 with started() as owner:
     owner.succeed("workshop/set_compressor", change={"was": None, "now": FIGURES})
-    tool_ids = [owner.succeed("tools/add", details=tool) for tool in TOOLS]
-    people = [invited(owner, f"preparator{number}") for number in range(len(TOOLS))]
+    pens = [owner.succeed("tools/add", details=tool) for tool in TOOLS]
+    people = [invited(owner, f"preparator{number}") for number in range(len(pens))]
     began = time.monotonic()
     with ThreadPoolExecutor(len(people)) as callers:
-        list(callers.map(book_every_mark, people, tool_ids))
-    print(f"Making the bookings took {time.monotonic() - began:.1f} s.")
-    owner.succeed("workshop/set_compressor", change={"was": FIGURES, "now": {**FIGURES, "supply": 190}})
+        list(callers.map(book_every_mark, people, pens))
+
+    # This follows the machine's speed. A call that judges each booking afresh is well over it.
+    allowed = (time.monotonic() - began) / 10
+    outcomes = []
+    for export, arguments in calls_about_many_bookings(pens, people[-1].succeed("sheets/of_day")["viewer_id"]):
+        began = time.monotonic()
+        status, _ = owner.call(export, **arguments)
+        outcomes.append((export, status, round(time.monotonic() - began, 2)))
+    print(f"Each call was allowed {allowed:.1f} s:", *outcomes, sep="\n")
+    assert all(status == 200 and taken < allowed for _, status, taken in outcomes)
