@@ -22,6 +22,13 @@ pub spec fn is_within_limits(stints: [Stint], compressor: Compressor, during: Sp
 
 pub type Strain = short_of_air(Peak) | run_too_long(Span)
 
+pub fn Strain.span(self) -> Span {
+  match self {
+    :short_of_air(highest) => Span { start: highest.at, end: highest.at + 1 }
+    :run_too_long(run) => run
+  }
+}
+
 // Says how `stints` would ask too much of the compressor at some time in `during`, if they would.
 pub fn strain(stints: [Stint], compressor: Compressor, during: Span) -> Strain? {
   claim (result is none) == is_within_limits(stints, compressor, during)

@@ -81,15 +81,38 @@ pub fn stints_near(db: State, span: Span, compressor: Compressor) -> List<Stint>
   during(db, compressor.reach(span)).map(((_, booking)) => booking.stint)
 }
 
-// Says how what's left of a saved booking would ask too much of `compressor`, if it would.
-pub fn strain_on(db: State, booking: Booking, compressor: Compressor, now: Minute) -> Strain? {
-  claim (result is none)
-    == if booking.stint.span.left_at(now) is some(to_come) {
-      is_within_limits(all_stints(db), compressor, to_come)
+// Says how the book asks too much of `compressor` at some time in `period`, if it does.
+pub fn strain_during(db: State, compressor: Compressor, period: Span) -> Strain? {
+  claim (result is none) == is_within_limits(all_stints(db), compressor, period)
+
+  nearby = stints_near(db, period, compressor)
+  proof reach_is_enough(nearby, all_stints(db), compressor, period)
+  strain(nearby, compressor, period)
+}
+
+// Does the same for all the time from `now` on. It takes a day or more at once, since testing each
+// booking by itself would read a crowded day hundreds of times.
+pub fn strain_from(db: State, compressor: Compressor, now: Minute) -> Strain? {
+  claim (result is none) == every period: Span {
+    if now <= period.start { is_within_limits(all_stints(db), compressor, period) }
+  }
+
+  var tested_until = now
+  to_test = unfinished(db, now)
+  for done, (_, booking) in to_test {
+    invariant now <= tested_until
+    invariant every i in 0..done { to_test[i].1.stint.span.end <= tested_until }
+    invariant if now < tested_until {
+      is_within_limits(all_stints(db), compressor, Span { start: now, end: tested_until })
     }
 
-  time_left = try booking.stint.span.left_at(now)
-  nearby = stints_near(db, time_left, compressor)
-  proof reach_is_enough(nearby, all_stints(db), compressor, time_left)
-  strain(nearby, compressor, time_left)
+    if booking.stint.span.end <= tested_until { continue }
+    next = Span { start: tested_until, end: booking.stint.span.end + day_length }
+    if strain_during(db, compressor, next) is some(found) { return found }
+    tested_until = next.end
+  }
+
+  // Nothing is booked after the time that has been tested.
+  prove every stint in all_stints(db) { stint.span.end <= tested_until }
+  none
 }

@@ -1,5 +1,6 @@
 // The rules about what the book may hold. `State.rules` applies them to every change.
 import server/saved_state { Tx }
+import ../share/air { Stint }
 import ../share/minutes { last_mark, Minute }
 import ../share/schedule { double_booking }
 import ./book
@@ -29,25 +30,29 @@ pub fn guard(before: State, after: State, edit tx: Tx) {
 }
 
 // A booking that's added or changed is tested for its own time, which sound_book.stet proves to be
-// enough. New figures are tested against every booking that isn't over.
+// enough. New figures or a new draw can affect thousands, so then the whole book is tested at once.
 fn keeps_within_limits(before: State, after: State, now: Minute) -> Bool {
-  if after.compressor != before.compressor {
-    return book.unfinished(after, now).all(((_, booking)) => fits(after, booking, now))
+  compressor = after.compressor else return book.unfinished(after, now).is_empty()
+  has_same_draws = after.tools.all_changes(
+    before.tools,
+    (_, previous, saved) => previous is none or previous?.draw == saved?.draw,
+  )
+  if after.compressor != before.compressor or not has_same_draws {
+    return book.strain_from(after, compressor, now) is none
   }
 
-  after.bookings.all_changes(
-    before.bookings,
-    (_, _, saved) => fits(after, saved else return true, now),
-  )
-}
-
-fn fits(db: State, booking: Booking, now: Minute) -> Bool {
-  db.compressor is some(compressor) and book.strain_on(db, booking, compressor, now) is none
+  after.bookings.all_changes(before.bookings, (_, _, saved) => {
+    span = saved?.stint.span else return true
+    book.strain_during(after, compressor, span.left_at(now) else return true) is none
+  })
 }
 
 fn books_nothing_twice(before: State, after: State) -> Bool {
-  after.bookings.all_changes(before.bookings, (id, _, saved) => {
+  after.bookings.all_changes(before.bookings, (id, previous, saved) => {
     stint = saved?.stint else return true
+
+    // A new draw changes many bookings, and can't make any of them clash.
+    if previous?.stint is some(held) and held == Stint { ..stint, draw: held.draw } { return true }
     book.during(after, stint.span)
       .all(((other_id, other)) => other_id == id or double_booking([other.stint], stint) is none)
   })

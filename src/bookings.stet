@@ -13,7 +13,6 @@ import ./book
 import ./notices { Cause }
 import ./sound_book {
   changed_rows_are_enough, is_sound, part_has_room, saving_with_room, spares_the_compressor,
-  unfinished_rows_are_enough,
 }
 import ./state { Booking, State }
 import ./wall_clock
@@ -161,16 +160,14 @@ pub fn check_all_fit(db: State, now: Minute) {
   claim if db.compressor is not none { succeeds == spares_the_compressor(db, now) }
 
   compressor = db.compressor else return
-  for (_, saved) in book.unfinished(db, now) {
-    strain = book.strain_on(db, saved, compressor, now) else continue
-    (who, span) = (account.name_of(db, saved.stint.preparator_id), saved.stint.span)
-    fail calls.invalid(
-      "{who}'s booking on {day_text(day_of(span.start))}, {span.text()}, would no longer fit. "
-        + "{strain.explain(compressor)} Cancel it or have it moved first."
-    )
-  }
-
-  proof unfinished_rows_are_enough(db, now)
+  strain = book.strain_from(db, compressor, now) else return
+  (_, saved) = book.during(db, strain.span()).first_where(((_, it)) => now < it.stint.span.end)
+    else panic("a strain from now on involves a booking that isn't over")
+  (who, span) = (account.name_of(db, saved.stint.preparator_id), saved.stint.span)
+  fail calls.invalid(
+    "{who}'s booking on {day_text(day_of(span.start))}, {span.text()}, would no longer fit. "
+      + "{strain.explain(compressor)} Cancel it or have it moved first."
+  )
 }
 
 // Gives the caller's booking for this plan, or fails with the reason that they can't have it.

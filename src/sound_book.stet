@@ -111,15 +111,6 @@ pub proof fn changed_rows_are_enough(before: State, after: State, now: Minute) {
   }
 }
 
-// With new figures, it's enough to test each booking that isn't over.
-pub proof fn unfinished_rows_are_enough(db: State, now: Minute) {
-  require every id: Text {
-    if db.bookings.row(id) is some(saved) and now < saved.stint.span.end { fits_in(db, saved, now) }
-  }
-
-  claim spares_the_compressor(db, now)
-}
-
 // Whether the only difference that matters is that `id` now has this stint.
 pub spec fn only_saves(before: State, after: State, id: Text, stint: Stint) -> Bool {
   after.compressor == before.compressor

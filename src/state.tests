@@ -140,9 +140,19 @@ test "nor can new figures, though what's over isn't judged by them" {
   expect verdict("bo", :owner, db => { db.compressor = Compressor { ..usual, supply: 50 } }) == "ok"
 }
 
+test "nor can a new draw" {
+  (draw, expected) = each((100, "ok"), (101, limits_rule))
+  expect verdict("bo", :owner, db => {
+    db.tools.put("50", Tool { name: "Chisel", purpose: "", draw })
+    _ = db.bookings.update("coming", it => { it.stint.draw = draw })
+  }) == expected
+}
+
 test "no tool or person is booked twice" {
   twice = each(booking("bo", 50, "15:00", "15:30"), booking("ann", 30, "15:00", "15:30"))
   expect verdict_on_saving("new", twice) == "no tool or person is booked twice"
+  expect verdict_on_saving("coming", booking("ann", 50, "10:15", "10:45"))
+    == "no tool or person is booked twice"
 }
 
 test "a booking agrees with its tool" {
