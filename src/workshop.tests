@@ -4,7 +4,7 @@ import server/scenarios { wait }
 import ../share/limits { usual }
 import ../share/minutes { monday, tuesday }
 import ./account { signed_in }
-import ./fixtures { booked, busy_shop, open_shop, reserving, Shop }
+import ./fixtures { booked, busy_shop, make_booking, open_shop, reserving, Shop }
 import ./main { play }
 import ./people { invited }
 import ./sheets
@@ -71,6 +71,27 @@ test "tighter figures are refused while a booking relies on the old ones" with s
       and e.message.contains("would run 10:00–15:00")
     expect shop.owner.send(Server.workshop.setup()).compressor == usual
     set_figures(shop, Compressor { supply: 80, longest_run: 105, rest: 135 })
+  })
+}
+
+test "a refusal names the booking that's in the way, and not one that's only beside it"
+    with scenarios {
+  play(() => {
+    shop = open_shop()
+    make_booking(shop.amina, shop.blaster, "10:00", "12:00")
+    make_booking(shop.hassan, shop.needle, "10:30", "11:00")
+    make_booking(shop.owner, shop.pen, "10:00", "10:15")
+    tighter = each(Compressor { ..usual, supply: 60 }, Compressor { ..usual, longest_run: 90 })
+    expect set_figures(shop, tighter) fails e and e.message.starts_with("amina's booking")
+  })
+}
+
+test "the owner isn't told to cancel a booking that has begun" with scenarios {
+  play(() => {
+    shop = open_shop()
+    make_booking(shop.amina, shop.blaster, "09:00", "10:00")
+    expect set_figures(shop, Compressor { ..usual, supply: 60 }) fails e
+      and e.message.ends_with("It has begun, so finish it early, and try again once it's over.")
   })
 }
 
