@@ -2,7 +2,7 @@
 
 ## Open questions
 - **Does a short pause count toward a run's length?** The brief only says that it doesn't end the run. We count it, since that's safer for the compressor: a run lasts from its first start to its last end.
-- **What if the owner tightens a limit that bookings already rely on?** The change is refused, and names the first booking in the way. The owner cancels that, or has it moved, and tries again. What's already over is never judged again.
+- **What if the owner tightens a limit that bookings already rely on?** The change is refused, and names a booking that's in the way. The owner cancels that, finishes it early or has it moved, and tries again. What's already over is never judged again.
 - **Who may join?** Only people who are invited, since everyone who is in can read the whole book.
 - **Which clock?** The workshop's wall clock (Africa/Casablanca), whatever a device says. Our time zone data has no more clock changes for Morocco. If they return, bookings keep their wall times, and a run across the night of a change would be miscounted by an hour.
 - **Which language?** English, as the brief is. The workshop may well want Arabic or French.

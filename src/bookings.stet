@@ -3,12 +3,11 @@
 import calls { Edit, Seen }
 import server/backend { Tx, User }
 import ../share/air { Stint }
-import ../share/minutes { day_of, day_text, last_mark, mark, Minute, Span }
+import ../share/minutes { last_mark, mark, Minute, Span }
 import ../share/plan { out_of_order, Plan }
 import ../share/schedule { Schedule }
 import ../share/terms { may_book, nearby_stints_decide }
 import ./access
-import ./account
 import ./book
 import ./notices { Cause }
 import ./sound_book {
@@ -153,21 +152,6 @@ export mutation finish(user: User, edit db: State, edit tx: Tx, seen: Seen<Slot>
       saving_with_room(old db, db, id, kept, now)
     }
   }
-}
-
-// Refuses an owner's change, naming the first booking in its way, unless all of them still fit.
-pub fn check_all_fit(db: State, now: Minute) {
-  claim if db.compressor is not none { succeeds == spares_the_compressor(db, now) }
-
-  compressor = db.compressor else return
-  strain = book.strain_from(db, compressor, now) else return
-  (_, saved) = book.during(db, strain.span()).first_where(((_, it)) => now < it.stint.span.end)
-    else panic("a strain from now on involves a booking that isn't over")
-  (who, span) = (account.name_of(db, saved.stint.preparator_id), saved.stint.span)
-  fail calls.invalid(
-    "{who}'s booking on {day_text(day_of(span.start))}, {span.text()}, would no longer fit. "
-      + "{strain.explain(compressor)} Cancel it or have it moved first."
-  )
 }
 
 // Gives the caller's booking for this plan, or fails with the reason that they can't have it.

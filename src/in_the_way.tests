@@ -1,11 +1,9 @@
 // When an owner's change is refused, the message has to give advice that's worth following.
 import random
-import ../share/air { Stint }
 import ../share/limits { usual }
-import ../share/minutes { at, Span }
-import ./bookings { check_all_fit }
+import ../share/minutes { at }
 import ./slow_model { Model, Work }
-import ./state { Booking, State }
+import ./state { Booking }
 
 // Gives bookings that start from 09:30 to 12:00, each with a person and a tool of its own.
 fn drawn_work(seed: Int) -> List<Work> {

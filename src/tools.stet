@@ -11,6 +11,7 @@ import ./access
 import ./account
 import ./book
 import ./bookings
+import ./in_the_way
 import ./state { Booking, State, ToolName }
 import ./wall_clock
 
@@ -83,7 +84,7 @@ fn apply_draw(edit db: State, tool_id: Str, draw: Flow, now: Minute) {
     }
   }
 
-  bookings.check_all_fit(db, now)
+  in_the_way.check_all_fit(db, now)
 }
 
 spec fn with_draw(held: Booking?, tool_id: Str, draw: Flow, now: Minute) -> Booking? {

@@ -6,7 +6,7 @@ import ../share/compressor { Compressor }
 import ../share/minutes { day_of }
 import ../share/schedule { Hours }
 import ./access
-import ./bookings
+import ./in_the_way
 import ./state { State }
 import ./wall_clock
 
@@ -37,7 +37,7 @@ export mutation set_compressor(
   }
 
   db.compressor = figures
-  bookings.check_all_fit(db, now)
+  in_the_way.check_all_fit(db, now)
   figures
 }
 
