@@ -3,6 +3,7 @@
 import calls { Edit, ExportCall, Seen }
 import time { Date }
 import server/scenarios { TestClient }
+import ../share/compressor { Compressor }
 import ../share/limits { usual }
 import ../share/minutes { clock, monday }
 import ../share/plan { Plan }
@@ -53,6 +54,11 @@ pub fn set_hours(shop: Shop, opens: Str, closes: Str) {
   saved = shop.owner.send(Server.workshop.setup()).hours
   wanted = Hours { opens: clock(opens), closes: clock(closes) }
   _ = shop.owner.send(Server.workshop.set_hours(Edit.of(saved, wanted)))
+}
+
+pub fn set_figures(shop: Shop, figures: Compressor) {
+  saved = shop.owner.send(Server.workshop.setup()).compressor
+  _ = shop.owner.send(Server.workshop.set_compressor(Edit.of(saved, figures)))
 }
 
 pub fn add_tool(owner: TestClient, name: Str, draw: Int) -> Text {

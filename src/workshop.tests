@@ -4,7 +4,7 @@ import server/scenarios { wait }
 import ../share/limits { usual }
 import ../share/minutes { monday, tuesday }
 import ./account { signed_in }
-import ./fixtures { booked, busy_shop, make_booking, open_shop, reserving, Shop }
+import ./fixtures { booked, busy_shop, make_booking, open_shop, reserving, set_figures }
 import ./main { play }
 import ./people { invited }
 import ./sheets
@@ -50,11 +50,6 @@ test "nobody else is offered those changes, or can make them" with scenarios, te
       opens: 0,
     }))) fails e and e.kind is :forbidden
   })
-}
-
-fn set_figures(shop: Shop, figures: Compressor) {
-  saved = shop.owner.send(Server.workshop.setup()).compressor
-  _ = shop.owner.send(Server.workshop.set_compressor(Edit.of(saved, figures)))
 }
 
 test "tighter figures are refused while a booking relies on the old ones" with scenarios {

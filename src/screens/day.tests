@@ -1,9 +1,11 @@
 // These scenes read back what the book shows for a day, and compare it with sums done by hand.
 import test_tabs { css }
 import server/scenarios { wait }
+import ../../share/compressor { Compressor }
+import ../../share/limits { usual }
 import ../../share/minutes { tuesday }
 import ../account { signed_in }
-import ../fixtures { busy_shop, make_booking, open_shop }
+import ../fixtures { busy_shop, make_booking, open_shop, set_figures, set_hours }
 import ../main { play }
 import ../people { invited }
 
@@ -92,5 +94,19 @@ test "the week shows each day's runs, and leads to other days" {
     expect tab.count(css(".week .placed")) == 3
     tab.click("Tuesday 2 March, 1 run")
     expect tab.texts(css(".run-card h3")) == ["Run 08:00–10:00"]
+  })
+}
+
+test "a run across midnight keeps its far end after the limit is lowered" {
+  play(() => {
+    shop = open_shop()
+    set_hours(shop, "00:00", "24:00")
+    make_booking(shop.amina, shop.blaster, "22:30", "23:00")
+    make_booking(shop.amina, shop.pen, "23:00", "24:00")
+    make_booking(shop.amina, shop.pen, "00:00", "00:30", tuesday)
+    wait(24h)
+    set_figures(shop, Compressor { ..usual, longest_run: 20 })
+    expect shop.amina.open_tab("/").texts(css(".run-card header .badge"))
+      == ["2 h of 20 min", "up to 70 L/min"]
   })
 }
