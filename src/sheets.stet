@@ -6,7 +6,7 @@ import ../share/compressor { Compressor }
 import ../share/minutes { day_length, day_of, midnight, Minute, Span, whole_day }
 import ../share/plan { Remark }
 import ../share/reach { agree_near }
-import ../share/runs { runs }
+import ../share/runs { is_run, runs }
 import ../share/schedule { Hours }
 import ./access
 import ./account
@@ -64,6 +64,17 @@ export query of_day(user: User, db: State, moment: Now, asked_for: Date?) -> She
     }
   }
 
+  // It's also sent the whole of each run on that day, if any figures could have allowed that run.
+  claim if succeeds and result is some(sheet) {
+    every run: Span {
+      if is_run_on(db, sheet.compressor.rest, sheet.day, run) {
+        every stint in book.all_stints(db) {
+          if run.covers(stint.span) { sheet.entries.map(entry => entry.stint).has(stint) }
+        }
+      }
+    }
+  }
+
   now = wall_clock.minute_at(moment)
   day = asked_for else day_of(now)
   compressor = try workshop.compressor_on(db, day)
@@ -80,6 +91,12 @@ export query of_day(user: User, db: State, moment: Now, asked_for: Date?) -> She
       offset => runs_on(db, user, try day.monday().plus_days(offset))
     ),
   }
+}
+
+spec fn is_run_on(db: State, rest: Int, day: Date, run: Span) -> Bool {
+  is_run(book.all_stints(db), rest, run)
+    and run.overlaps(whole_day(day))
+    and run.end - run.start <= 1440
 }
 
 fn runs_on(db: State, user: User, day: Date) -> DayRuns? {
