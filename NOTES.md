@@ -34,4 +34,4 @@ Who may do what:
 - Taking a tool out of service cancels its coming bookings, and is refused while it's in use. Disabling a person cancels theirs.
 - A person's log of their bench time goes back 90 days. Older days can still be opened in the book.
 - No two tools have the same name, and a tool is never deleted.
-- A past day is drawn with the compressor's figures as they were at the end of that day. If they had been tightened, a run across midnight may be shown without its far end.
+- A past day is drawn with the compressor's figures as they were at the end of that day. If a longer rest joins past work into a run of over a day, that run may be shown without its far end.

@@ -107,6 +107,13 @@ proof fn lies_in_one_run(stints: [Stint], rest: Int, found: [Span], span: Span) 
   prove has_rested(stints, rest, first.end + rest)
 }
 
+// An unbroken span is just as unbroken in any other list that has the stints in it.
+pub proof fn needs_only_its_own_stints(stints: [Stint], others: [Stint], rest: Int, span: Span) {
+  require rest > 0 and is_unbroken(stints, rest, span)
+  require every stint in stints { others.has(stint) or not stint.span.overlaps(span) }
+  claim is_unbroken(others, rest, span)
+}
+
 // A stint that lies inside a run leaves every run as it was.
 pub proof fn alongside_adds_nothing(stints: [Stint], added: Stint, rest: Int, run: Span) {
   require rest > 0 and is_run(stints, rest, run) and run.covers(added.span)

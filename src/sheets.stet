@@ -6,7 +6,7 @@ import ../share/compressor { Compressor }
 import ../share/minutes { day_length, day_of, midnight, Minute, Span, whole_day }
 import ../share/plan { Remark }
 import ../share/reach { agree_near }
-import ../share/runs { is_run, runs }
+import ../share/runs { is_run, is_unbroken, needs_only_its_own_stints, runs }
 import ../share/schedule { Hours }
 import ./access
 import ./account
@@ -78,7 +78,7 @@ export query of_day(user: User, db: State, moment: Now, asked_for: Date?) -> She
   now = wall_clock.minute_at(moment)
   day = asked_for else day_of(now)
   compressor = try workshop.compressor_on(db, day)
-  nearby = access.bookings_during(db, user, compressor.reach(whole_day(day)))
+  nearby = access.bookings_during(db, user, time_on_sheet(db, user, compressor, day))
   Sheet {
     day,
     now,
@@ -87,9 +87,11 @@ export query of_day(user: User, db: State, moment: Now, asked_for: Date?) -> She
     hours: db.hours,
     tools: tools.all(db),
     entries: entries(db, user, now, nearby),
-    week: [0, 1, 2, 3, 4, 5, 6].filter_map(
-      offset => runs_on(db, user, try day.monday().plus_days(offset))
-    ),
+    week: [0, 1, 2, 3, 4, 5, 6].filter_map(offset => {
+      weekday = try day.monday().plus_days(offset)
+      figures = try workshop.compressor_on(db, weekday)
+      some(DayRuns { day: weekday, runs: runs_on(db, user, figures, weekday) })
+    }),
   }
 }
 
@@ -99,11 +101,44 @@ spec fn is_run_on(db: State, rest: Int, day: Date, run: Span) -> Bool {
     and run.end - run.start <= 1440
 }
 
-fn runs_on(db: State, user: User, day: Date) -> DayRuns? {
-  compressor = try workshop.compressor_on(db, day)
-  nearby = access.bookings_during(db, user, compressor.reach(whole_day(day)))
-  all_runs = runs(nearby.map(((_, booking)) => booking.stint), compressor.rest)
-  DayRuns { day, runs: all_runs.filter(run => run.overlaps(whole_day(day))) }
+// A run may have been made under other figures than its day's, so this looks as far as any allow.
+fn runs_on(db: State, user: User, compressor: Compressor, day: Date) -> List<Span> {
+  claim every run: Span {
+    if is_run_on(db, compressor.rest, day, run) {
+      any found in result { found.covers(run) }
+    }
+  }
+
+  widest = Compressor { ..compressor, longest_run: day_length }.reach(whole_day(day))
+  nearby = access.bookings_during(db, user, widest).map(((_, booking)) => booking.stint)
+  prove every stint in book.all_stints(db) {
+    if stint.span.overlaps(widest) { nearby.has(stint) }
+  }
+
+  prove every run: Span {
+    if is_run_on(db, compressor.rest, day, run) { is_unbroken(nearby, compressor.rest, run) }
+  } by {
+    needs_only_its_own_stints(book.all_stints(db), nearby, compressor.rest, run)
+  }
+
+  runs(nearby, compressor.rest).filter(run => run.overlaps(whole_day(day)))
+}
+
+fn time_on_sheet(db: State, user: User, compressor: Compressor, day: Date) -> Span {
+  claim result.covers(compressor.reach(whole_day(day)))
+  claim every run: Span {
+    if is_run_on(db, compressor.rest, day, run) { result.covers(run) }
+  }
+
+  var span = compressor.reach(whole_day(day))
+  day_runs = runs_on(db, user, compressor, day)
+  for done, run in day_runs {
+    invariant every i in 0..done { span.covers(day_runs[i]) }
+
+    span = Span { start: min(span.start, run.start), end: max(span.end, run.end) }
+  }
+
+  span
 }
 
 const days_in_log = 90

@@ -5,7 +5,7 @@ import ../share/compressor { Compressor }
 import ../share/limits { is_within_limits, shortening_keeps_limits }
 import ../share/minutes { Minute, Span }
 import ../share/reach { reach_is_enough }
-import ../share/runs { is_unbroken }
+import ../share/runs { is_unbroken, needs_only_its_own_stints }
 import ../share/terms { all_but, are_apart, has_room }
 import ./book { all_stints, stints_in }
 import ./state { Booking, State }

@@ -33,7 +33,7 @@ proof fn new_rows_are_enough(
     }
   } by {
     if every row in rows { earlier.has(row) or not row.1.stint.span.overlaps(run) } {
-      old_stints_make_no_new_run(stints_in(earlier), stints_in(rows), compressor.rest, run)
+      needs_only_its_own_stints(stints_in(rows), stints_in(earlier), compressor.rest, run)
     }
   }
 }
@@ -50,12 +50,6 @@ proof fn old_rows_draw_no_more(earlier: [(Text, Booking)], rows: [(Text, Booking
   } else {
     old_rows_draw_no_more(earlier, rows[..rows.size - 1], minute)
   }
-}
-
-proof fn old_stints_make_no_new_run(earlier: [Stint], stints: [Stint], rest: Int, run: Span) {
-  require rest > 0 and is_unbroken(stints, rest, run)
-  require every stint in stints { earlier.has(stint) or not stint.span.overlaps(run) }
-  claim is_unbroken(earlier, rest, run)
 }
 
 spec fn is_in_another_row(db: State, id: Text, stint: Stint) -> Bool {
