@@ -2,8 +2,10 @@
 import calls { Edit }
 import test_tabs { css }
 import server/scenarios { wait }
+import ../../share/compressor { Compressor }
+import ../../share/limits { usual }
 import ../bookings
-import ../fixtures { booked, busy_shop, entries_for, planned }
+import ../fixtures { booked, busy_shop, entries_for, planned, set_figures }
 import ../main { play }
 import ./booking { forecast }
 
@@ -65,5 +67,16 @@ test "a change doesn't overwrite one that was made on another device" {
     tab.click("Save")
     expect tab.has_text(css("dialog"), "while you were editing")
     expect booked(shop).last() == "hassan Blaster 14:00–14:30"
+  })
+}
+
+test "air that was drawn before the supply was lowered isn't in the forecast" {
+  play(() => {
+    shop = busy_shop()
+    wait(2h)
+    set_figures(shop, Compressor { ..usual, supply: 70 })
+    tab = shop.hassan.open_tab("/")
+    tab.click("Change Pen 10:30–11:15")
+    expect forecast(tab)[..2] == ["It fits, in a run 10:00–11:45.", "30 of 70 L/min"]
   })
 }
