@@ -1,11 +1,13 @@
 // What a plan would do to the compressor, or why it doesn't fit. The server has the last word,
 // since the sheet may be out of date.
 import icons { Icon }
-import ../../share/air { peak, Stint }
-import ../../share/minutes { ClockTime, day_length, length_text, mark }
+import ../../share/air { air_in_use, peak, Stint }
+import ../../share/compressor { Compressor }
+import ../../share/minutes { ClockTime, day_length, length_text, mark, Span }
 import ../../share/plan { out_of_order, Plan }
-import ../../share/runs { runs }
+import ../../share/runs { is_run, runs }
 import ../../share/schedule { Schedule }
+import ../../share/terms { has_room }
 import ../../src/sheets { Sheet }
 import ./day { schedule_of }
 
@@ -40,7 +42,10 @@ pub view Forecast(sheet: Sheet, plan: Plan, replacing: Stint?) {
     if @schedule.refusal(wanted, replacing) is some(refusal) {
       <Misfit reason={@schedule.explain(refusal)}/>
     } else {
-      <Fit schedule={@schedule} others={@schedule.without(replacing)} wanted={wanted}/>
+      <Fit
+        limits={sheet.compressor}
+        load={load_with(@schedule, @schedule.without(replacing), wanted)}
+      />
     }
   } else {
     <Misfit reason={out_of_order}/>
@@ -51,26 +56,50 @@ view Misfit(reason: Str) {
   <div class="forecast misfit"><p><Icon name={icons.circle_alert}/>{reason}</p></div>
 }
 
-view Fit(schedule: Schedule, others: List<Stint>, wanted: Stint) {
-  live limits = schedule.compressor
-  live together = others + [wanted]
-  live draw = peak(@together, wanted.span).draw
-  live run = runs(@together, @limits.rest).first_where(it => it.covers(wanted.span))
-    else panic("every stint is in a run")
+// The most air that a stint would see drawn from now on, and the run that it would be in.
+data Load { draw: Int, run: Span }
 
+fn load_with(schedule: Schedule, others: [Stint], wanted: Stint) -> Load {
+  require schedule.now < wanted.span.end
+
+  spec first = max(schedule.now, wanted.span.start)
+  claim every minute in first..wanted.span.end {
+    air_in_use(others + [wanted], minute) <= result.draw
+  }
+
+  claim any minute in first..wanted.span.end {
+    air_in_use(others + [wanted], minute) == result.draw
+  }
+
+  claim result.run.covers(wanted.span)
+    and is_run(others + [wanted], schedule.compressor.rest, result.run)
+
+  // What fits is never shown to be over a limit.
+  claim if has_room(others, wanted, schedule.compressor, schedule.now) {
+    result.draw <= schedule.compressor.supply
+      and result.run.length() <= schedule.compressor.longest_run
+  }
+
+  together = others + [wanted]
+  run = runs(together, schedule.compressor.rest).first_where(it => it.covers(wanted.span))
+    else panic("every stint is in a run")
+  Load { draw: peak(together, wanted.span).draw, run }
+}
+
+view Fit(limits: Compressor, load: Load) {
   <div class="forecast">
-    <p><Icon name={icons.circle_check}/>"It fits, in a run {@run.text()}."</p>
+    <p><Icon name={icons.circle_check}/>"It fits, in a run {load.run.text()}."</p>
     <Gauge
       label="Air"
-      used={@draw}
-      limit={@limits.supply}
-      reading="{@draw} of {@limits.supply} L/min"
+      used={load.draw}
+      limit={limits.supply}
+      reading="{load.draw} of {limits.supply} L/min"
     />
     <Gauge
       label="Run"
-      used={@run.length()}
-      limit={@limits.longest_run}
-      reading="{length_text(@run.length())} of {length_text(@limits.longest_run)}"
+      used={load.run.length()}
+      limit={limits.longest_run}
+      reading="{length_text(load.run.length())} of {length_text(limits.longest_run)}"
     />
   </div>
 }
