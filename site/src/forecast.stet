@@ -83,7 +83,8 @@ fn load_with(schedule: Schedule, others: [Stint], wanted: Stint) -> Load {
   together = others + [wanted]
   run = runs(together, schedule.compressor.rest).first_where(it => it.covers(wanted.span))
     else panic("every stint is in a run")
-  Load { draw: peak(together, wanted.span).draw, run }
+  time_left = wanted.span.left_at(schedule.now) else never
+  Load { draw: peak(together, time_left).draw, run }
 }
 
 view Fit(limits: Compressor, load: Load) {
