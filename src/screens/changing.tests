@@ -5,7 +5,7 @@ import server/scenarios { wait }
 import ../../share/compressor { Compressor }
 import ../../share/limits { usual }
 import ../bookings
-import ../fixtures { booked, busy_shop, entries_for, planned, set_figures }
+import ../fixtures { booked, busy_shop, entries_for, planned, set_figures, set_hours }
 import ../main { play }
 import ./booking { forecast }
 
@@ -78,5 +78,28 @@ test "air that was drawn before the supply was lowered isn't in the forecast" {
     tab = shop.hassan.open_tab("/")
     tab.click("Change Pen 10:30–11:15")
     expect forecast(tab)[..2] == ["It fits, in a run 10:00–11:45.", "30 of 70 L/min"]
+  })
+}
+
+test "a start that was being changed as the booking began can be put back" {
+  play(() => {
+    shop = busy_shop()
+    wait(59m)
+    tab = shop.amina.open_tab("/")
+    tab.click("Change Chisel 10:00–11:00")
+    tab.type("From", "10:15")
+    wait(2m)
+    expect not tab.is_disabled("From")
+  })
+}
+
+test "someone who has time outside the hours is offered all of it, whatever they chose last" {
+  play(() => {
+    shop = busy_shop()
+    set_hours(shop, "08:00", "12:00")
+    tab = shop.hassan.open_tab("/")
+    tab.click("Change Blaster 14:00–15:00")
+    tab.click("15 min")
+    expect tab.texts(css(".lengths button")) == ["15 min", "30 min", "1 h", "As long as fits"]
   })
 }
