@@ -103,3 +103,28 @@ test "someone who has time outside the hours is offered all of it, whatever they
     expect tab.texts(css(".lengths button")) == ["15 min", "30 min", "1 h", "As long as fits"]
   })
 }
+
+test "any choice in the form can be undone, even outside the hours or once the booking begins" {
+  set_time_limit(3m)
+  play(() => {
+    shop = busy_shop()
+    (opens, closes) = each(("08:00", "09:00"), ("12:00", "18:00"))
+    set_hours(shop, opens, closes)
+    wait(59m)
+    tab = shop.amina.open_tab(each("/", "/mine"))
+    tab.click("Change Chisel 10:00–11:00")
+    choices = [
+      ("Tool", "Pen · 30 L/min", "Chisel · 50 L/min"),
+      ("Day", "2027-03-02", "2027-03-01"),
+      ("From", "10:15", "10:00"),
+      ("Until", "10:45", "11:00"),
+    ]
+    tab.type("Specimen (optional)", "Drotops")
+    for (field, tried, _) in choices { tab.type(field, tried) }
+    wait(each(1s, 2m))
+    for (field, _, saved) in choices { tab.type(field, saved) }
+    tab.click("Save")
+    expect booked(shop)[0] == "amina Chisel 10:00–11:00"
+    expect entries_for(shop.amina)[0].specimen == "Drotops"
+  })
+}
