@@ -50,26 +50,30 @@ pub view ChangeBookingDialog(sheet: Sheet, entry: Entry, on.close) {
 }
 
 view PlanFields(edit draft: Draft<Plan>, sheet: Sheet, replacing: Stint? = none) {
-  live has_begun = replacing is some(stint) and stint.span.start <= sheet.now
+  // This doesn't follow the clock, or it could lock a field on a value that can't be saved.
+  var had_begun = replacing is some(stint) and stint.span.start <= sheet.now
   live day = @draft.day.value() else sheet.day
   live fetched = Server.sheets.of_day(@day)
   live sheet_of_day = if @day == sheet.day { some(sheet) } else { @fetched else none }
 
-  // A booking can be outside the hours, if those have changed since it was made.
-  live first = min(sheet.hours.opens, @draft.from.value() else sheet.hours.opens)
-  live last = max(sheet.hours.closes, @draft.until.value() else sheet.hours.closes)
+  // A booking can be outside the hours, if those have changed since it was made or chosen.
+  live held = replacing.map(stint => Plan(stint.tool_id, stint.span))
+  live opens = min(sheet.hours.opens, @held?.from else sheet.hours.opens)
+  live closes = max(sheet.hours.closes, @held?.until else sheet.hours.closes)
+  live first = min(@opens, @draft.from.value() else @opens)
+  live last = max(@closes, @draft.until.value() else @closes)
 
   <label>
     "Tool"
-    <select value={edit @draft.tool_id} disabled={@has_begun}>
+    <select value={edit @draft.tool_id} disabled={@had_begun}>
       <ToolOptions tools={sheet.tools}/>
     </select>
   </label>
   <div class="when">
-    <Field label="Day" type="date" value={edit @draft.day} disabled={@has_begun} required/>
+    <Field label="Day" type="date" value={edit @draft.day} disabled={@had_begun} required/>
     <label>
       "From"
-      <select value={edit @draft.from} disabled={@has_begun}>
+      <select value={edit @draft.from} disabled={@had_begun}>
         <TimeOptions first={@first} last={@last}/>
       </select>
     </label>
