@@ -78,6 +78,24 @@ pub fn end_text(minute: Minute) -> Text { clock_text((minute - 1).floor_mod(day_
 
 pub fn Span.text(self) -> Text { "{time_text(@start)}–{end_text(@end)}" }
 
+// A screen that's about one day uses these three, which name any other day that they fall on.
+pub fn time_text_for(day: Date, minute: Minute) -> Text {
+  time_text(minute) + other_day_text(day, minute)
+}
+
+pub fn end_text_for(day: Date, minute: Minute) -> Text {
+  end_text(minute) + other_day_text(day, minute - 1)
+}
+
+pub fn Span.text_for(self, day: Date) -> Text {
+  if day_of(@start) == day_of(@end - 1) { return @text() + other_day_text(day, @start) }
+  "{time_text(@start)} on {weekday_text(day_of(@start))} to {end_text(@end)} on {weekday_text(day_of(@end - 1))}"
+}
+
+fn other_day_text(day: Date, minute: Minute) -> Text {
+  if day_of(minute) == day { "" } else { " on {day_text(day_of(minute))}" }
+}
+
 pub fn length_text(length: Int) -> Text {
   match (length / 60, length % 60) {
     (0, left_over) => "{left_over} min"

@@ -17,6 +17,14 @@ test "times and lengths are written as the workshop reads them" {
   expect [0, 45, 60, 135].map(length_text) == ["0 min", "45 min", "1 h", "2 h 15 min"]
 }
 
+test "a span names its days, unless it's all on the one that's being shown" {
+  expect between("23:30", "24:00").text_for(monday) == "23:30–24:00"
+  expect between("23:30", "24:00").text_for(tuesday) == "23:30–24:00 on Monday 1 March"
+  expect between("23:30", "24:05").text_for(each(monday, tuesday))
+    == "23:30 on Monday to 00:05 on Tuesday"
+  expect end_text_for(monday, at("24:00")) == "24:00"
+}
+
 test "a day has its first and last minutes" (day: Date) {
   expect day_of(whole_day(day).start) == day and day_of(whole_day(day).end - 1) == day
 }

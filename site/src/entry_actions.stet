@@ -1,15 +1,17 @@
 // The buttons for a booking. The server says which ones the viewer gets.
 import calls
+import time { Date }
 import widgets/dialog
 import ../../share/minutes { Minute }
 import ../../src/bookings { Slot }
 import ../../src/sheets { Entry }
 
-pub view EntryActions(entry: Entry, now: Minute, on.change: Text) {
+// `day` is the one that goes without saying.
+pub view EntryActions(entry: Entry, day: Date, now: Minute, on.change: Text) {
   live span = entry.stint.span
   live decision =
     calls.deciding_on(Slot { id: entry.id, tool_id: entry.stint.tool_id, span: @span })
-  live name = "{entry.tool} {@span.text()}"
+  live name = "{entry.tool} {@span.text_for(day)}"
 
   fn cancel() {
     detail = "{entry.preparator} has {@name}. Someone else could then take the time."

@@ -48,7 +48,7 @@ view ComingRow(entry: Entry, now: Minute, on.change: Text) {
         if not entry.specimen.is_blank() { " · {entry.specimen}" }
       </small>
     </div>
-    <EntryActions entry={entry} now={now} on.change={on.change(value)}/>
+    <EntryActions entry={entry} day={day_of(now)} now={now} on.change={on.change(value)}/>
   </li>
 }
 

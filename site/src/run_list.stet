@@ -1,7 +1,8 @@
 // A day's bookings, grouped by the run that they belong to.
 import avatar { Avatar }
+import time { Date }
 import ../../share/air { peak }
-import ../../share/minutes { length_text, Span, time_text }
+import ../../share/minutes { length_text, Span, time_text_for }
 import ../../src/sheets { Entry, Sheet }
 import ./day { runs_of, stints_of }
 import ./entry_actions { EntryActions }
@@ -21,7 +22,7 @@ view RunCard(sheet: Sheet, run: Span, on.change: Text) {
 
   <article class="card run-card">
     <header>
-      <h3>"Run {run.text()}"</h3>
+      <h3>"Run {run.text_for(sheet.day)}"</h3>
       <span class="badge">
         "{length_text(run.length())} of {length_text(@compressor.longest_run)}"
       </span>
@@ -29,22 +30,22 @@ view RunCard(sheet: Sheet, run: Span, on.change: Text) {
     </header>
     <ul class="list" tabindex="-1">
       for entry in sheet.entries if run.covers(entry.stint.span) {
-        <EntryRow entry={entry}>
-          <EntryActions entry={entry} now={sheet.now} on.change={on.change(value)}/>
+        <EntryRow entry={entry} day={sheet.day}>
+          <EntryActions entry={entry} day={sheet.day} now={sheet.now} on.change={on.change(value)}/>
         </EntryRow>
       }
     </ul>
-    <footer>"Then it rests until {time_text(run.end + @compressor.rest)}"</footer>
+    <footer>"Then it rests until {time_text_for(sheet.day, run.end + @compressor.rest)}"</footer>
   </article>
 }
 
-view EntryRow(entry: Entry, children: view()) {
+view EntryRow(entry: Entry, day: Date, children: view()) {
   <li class="entry">
     <Avatar name={entry.preparator}/>
     <div>
       <p><strong>{entry.preparator}</strong>" with {entry.tool}"</p>
       <small>
-        "{entry.stint.span.text()} · {entry.stint.draw} L/min"
+        "{entry.stint.span.text_for(day)} · {entry.stint.draw} L/min"
         if not entry.specimen.is_blank() { " · {entry.specimen}" }
       </small>
     </div>

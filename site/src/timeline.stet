@@ -73,10 +73,10 @@ fn is_booked(sheet: Sheet, tool: Tool, axis: Span) -> Bool {
 view RunBars(sheet: Sheet, axis: Span) {
   for run in runs(stints_of(sheet), sheet.compressor.rest) key run.start {
     rest = Span { start: run.end, end: run.end + sheet.compressor.rest }
-    <Placed axis={axis} span={run} class="run" data-tip="Run {run.text()}">
+    <Placed axis={axis} span={run} class="run" data-tip="Run {run.text_for(sheet.day)}">
       if run.length() >= 30 { {length_text(run.length())} }
     </Placed>
-    <Placed axis={axis} span={rest} class="rest" data-tip="Rest {rest.text()}">
+    <Placed axis={axis} span={rest} class="rest" data-tip="Rest {rest.text_for(sheet.day)}">
       if rest.length() >= 15 { "rest" }
     </Placed>
   }
