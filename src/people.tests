@@ -19,7 +19,7 @@ fn id_of(staff: TestClient, name: Str) -> Text {
   copy (everyone.first_where(it => it.email == "{name}@example.com") else panic("not listed")).id
 }
 
-test "an owner invites someone as a foreman, demotes them, and disables them"
+test "an owner invites someone as a foreman, and demotes, disables and enables them"
     with scenarios, test_tabs {
   play(() => {
     (office, since) = (signed_in("owner").open_tab("/account"), checkpoint())
@@ -37,7 +37,11 @@ test "an owner invites someone as a foreman, demotes them, and disables them"
     expect ann.send(Server.people.list()) fails e and e.kind is :forbidden
     office.click("Manage ann@example.com")
     office.click("Disable")
+    office.click("Disable them")
     expect ann.send(Server.people.list()) fails e and e.kind is :signed_out
+    office.click("Manage ann@example.com")
+    office.click("Enable")
+    expect signed_in("ann").send(Server.account.viewer()).name == "ann"
   })
 }
 

@@ -1,6 +1,7 @@
 // The staff's list of accounts. For anyone else the query is refused, and they get the error page.
 import avatar { Avatar }
 import icons { Icon }
+import widgets/dialog
 import widgets/menus
 import ../../src/account
 import ../../src/people { Person }
@@ -70,6 +71,14 @@ view PersonRow(person: Person, is_owner: Bool) {
 }
 
 view PersonMenu(person: Person, is_owner: Bool) {
+  fn disable() {
+    detail = "They'll be signed out, and their coming bookings will be cancelled. "
+      + "Enabling them again won't bring those back."
+    if await dialog.confirm("Disable {person.name}?", detail, accept: "Disable them", decline: "Keep them", is_destructive: true) {
+      await Server.people.set_disabled(person.id, true)
+    }
+  }
+
   <menus.Menu
     class="ghost icon"
     aria-label="Manage {person.email}"
@@ -81,9 +90,11 @@ view PersonMenu(person: Person, is_owner: Bool) {
         "Make {role.name}"
       </menus.MenuItem>
     }
-    <menus.MenuItem on.click={await Server.people.set_disabled(person.id, not person.is_disabled)}>
-      if person.is_disabled { "Enable" } else { "Disable" }
-    </menus.MenuItem>
+    if person.is_disabled {
+      <menus.MenuItem on.click={await Server.people.set_disabled(person.id, false)}>"Enable"</menus.MenuItem>
+    } else {
+      <menus.MenuItem on.click={await disable()}>"Disable"</menus.MenuItem>
+    }
     if person.is_invited {
       <menus.MenuItem on.click={await Server.people.withdraw(person.id)}>
         "Withdraw the invitation"
