@@ -2,7 +2,7 @@ import tasks
 import test_tabs { css }
 import server/scenarios { TestClient, wait }
 import ./account { signed_in }
-import ./fixtures { booked, busy_shop, entries_for, make_booking, open_shop, reserving }
+import ./fixtures { add_tool, booked, busy_shop, entries_for, make_booking, open_shop, reserving }
 import ./main { play }
 
 with scenarios
@@ -28,6 +28,16 @@ test "only the owner keeps the tools, and no two have the same name" {
     expect shop.owner.send(Server.tools.change(id, Edit.of(fine, taken))) fails e
       and e.message.starts_with("Another tool has that name.")
     expect shop.amina.send(Server.tools.list()).last()?.details == fine
+  })
+}
+
+test "an invisible character doesn't make a tool's name a new one" {
+  play(() => {
+    owner = open_shop().owner
+    for name in ["Pen\u{200f}", "\u{200e} Pen", "P\u{200b}en"] {
+      expect add_tool(owner, name, 30) fails e
+        and e.message.starts_with("Another tool has that name.")
+    }
   })
 }
 
