@@ -127,11 +127,21 @@ fn check_is_idle(db: State, tool_id: Str, now: Minute) {
 
 fn check_name_is_free(db: State, id: Str, name: Str) {
   for row in db.tools.all() {
-    if row.key() != id and unicode.name_key(row.value().name) == unicode.name_key(name) {
+    if row.key() != id and visible_key(row.value().name) == visible_key(name) {
       fail calls.invalid(
         "Another tool has that name. Add a number to tell them apart.",
         field: "name",
       )
     }
   }
+}
+
+// Pasted text can bring characters that don't show, such as a mark for the direction of writing.
+fn visible_key(name: Str) -> Text {
+  var visible = ""
+  for character in name.chars {
+    if not unicode.is_default_ignorable(character) { visible.push_char(character) }
+  }
+
+  unicode.name_key(visible)
 }
