@@ -102,6 +102,22 @@ test "a notice doesn't count unless the person who lost the time can open it" {
   }) == "whoever loses time to another is told"
 }
 
+test "a notice doesn't count unless it says who took the time, and which time that was" {
+  rule = "whoever loses time to another is told"
+  expect verdict("cy", :foreman, cancel_and_tell_ann) == rule
+  expect verdict("bo", :foreman, db => {
+    db.bookings.put("begun", booking("ann", 30, "09:30", "10:05"))
+    tell_ann(edit db, "begun")
+  }) == rule
+}
+
+test "nobody can make up a notice, or be rid of one by writing over it" {
+  notice = Notice { cause: :cut_short, by_id: "cy", tool_id: "30", span: between("09:30", "10:30") }
+  (id, reader) = (each("gone", "begun"), each("ann", "bo"))
+  expect verdict("bo", db => db.notices.put(("ann", id), Private(reader, notice)))
+    == "a notice is only written when its reader loses time"
+}
+
 fn verdict_on_owner_saving(id: Str, saved: Booking) -> Text {
   verdict("bo", :owner, db => {
     db.bookings.put(id, saved)
