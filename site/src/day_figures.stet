@@ -1,6 +1,8 @@
 // The figures at the top of a day: what the compressor is doing, and how near its limits it comes.
 import ../../share/air { drawn_at, peak }
-import ../../share/minutes { day_of, end_text_for, length_text, time_text, time_text_for, whole_day }
+import ../../share/minutes {
+  day_of, end_text_for, length_text, time_text, time_text_for, whole_day,
+}
 import ../../share/runs { runs }
 import ../../src/sheets { Sheet }
 import ./day { runs_of, stints_of }
@@ -56,7 +58,10 @@ fn status_of(sheet: Sheet) -> (Activity, Text) {
     return (:rested, "The next run is at {time_text(run.start)}")
   }
 
-  if run.end <= now { return (:resting, "Rested at {time_text_for(sheet.day, run.end + rest)}") }
+  if run.end <= now {
+    return (:resting, "Rested at {time_text_for(sheet.day, run.end + rest)}")
+  }
+
   match drawn_at(stints, now) {
     0 => (:pausing, "The run ends at {end_text_for(sheet.day, run.end)}")
     draw => (:running, "{draw} L/min now, rest at {end_text_for(sheet.day, run.end)}")

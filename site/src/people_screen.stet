@@ -74,7 +74,13 @@ view PersonMenu(person: Person, is_owner: Bool) {
   fn disable() {
     detail = "They'll be signed out, and their coming bookings will be cancelled. "
       + "Enabling them again won't bring those back."
-    if await dialog.confirm("Disable {person.name}?", detail, accept: "Disable them", decline: "Keep them", is_destructive: true) {
+    if await dialog.confirm(
+      "Disable {person.name}?",
+      detail,
+      accept: "Disable them",
+      decline: "Keep them",
+      is_destructive: true,
+    ) {
       await Server.people.set_disabled(person.id, true)
     }
   }
@@ -91,7 +97,9 @@ view PersonMenu(person: Person, is_owner: Bool) {
       </menus.MenuItem>
     }
     if person.is_disabled {
-      <menus.MenuItem on.click={await Server.people.set_disabled(person.id, false)}>"Enable"</menus.MenuItem>
+      <menus.MenuItem on.click={await Server.people.set_disabled(person.id, false)}>
+        "Enable"
+      </menus.MenuItem>
     } else {
       <menus.MenuItem on.click={await disable()}>"Disable"</menus.MenuItem>
     }
