@@ -22,7 +22,7 @@ Who may do what:
 8. A preparator sees the whole book. They book only in their own name, and change only their own bookings.
 9. A foreman can also cancel or end anyone's booking, and invite or disable preparators. Nobody can take over another's booking, move it or make it longer. Only foremen and owners see email addresses.
 10. Only an owner sets the compressor's figures, the opening hours and the tools, or gives out roles.
-11. Someone whose booking is cancelled or ended by another person is told. Only they can see or dismiss that notice.
+11. Someone whose booking is cancelled or ended by another person is told which, and by whom. Only they can see or dismiss that notice.
 
 ## Other rules
 - Air is in whole litres a minute. The longest run is from 5 minutes to a day, and the rest from 1 minute to a day.

@@ -1,11 +1,12 @@
 // The rules about what the book may hold. `State.rules` applies them to every change.
+import server/private_rows { Private }
 import server/saved_state { Tx }
 import ../share/air { Stint }
 import ../share/minutes { last_mark, Minute }
 import ../share/schedule { double_booking }
 import ./book
 import ./sound_book { has_same_past, is_sound }
-import ./state { Booking, State }
+import ./state { Booking, Cause, Notice, State }
 import ./wall_clock
 
 pub fn guard(before: State, after: State, edit tx: Tx) {
@@ -20,6 +21,11 @@ pub fn guard(before: State, after: State, edit tx: Tx) {
   is_told = tells_of_losses(before, after, tx.user_id)
   kept_told = tx.keeps_rule("whoever loses time to another is told", is_told)
   proved require kept_told
+  kept_true = tx.keeps_rule(
+    "a notice is only written when its reader loses time",
+    tells_only_of_losses(before, after, tx.user_id),
+  )
+  proved require kept_true
 
   // The guards above only test the rows that changed. These are about the whole book, and are
   // proved of every mutation without the guards' help.
@@ -77,7 +83,31 @@ fn tells_of_losses(before: State, after: State, user_id: Str) -> Bool {
     held = previous?.stint else return true
     held.preparator_id == user_id
       or saved?.stint.span == held.span
-      or after.notices.get((held.preparator_id, id))?.owner == held.preparator_id
+      or (after.notices.get((held.preparator_id, id)) is some(notice)
+        and is_about(notice, held, user_id))
+  })
+}
+
+// A rule can't look inside a notice, so this compares it with each one that would be true.
+fn is_about(notice: Private<Notice>, held: Stint, by_id: Str) -> Bool {
+  Cause.all.any(
+    cause => notice == Private(held.preparator_id, Notice {
+      cause,
+      by_id,
+      tool_id: held.tool_id,
+      span: held.span,
+    })
+  )
+}
+
+fn tells_only_of_losses(before: State, after: State, user_id: Str) -> Bool {
+  after.notices.all_changes(before.notices, (key, _, written) => {
+    if written is none { return true }
+    (reader_id, id) = key
+    held = before.bookings.get(id)?.stint else return false
+    held.preparator_id == reader_id
+      and reader_id != user_id
+      and after.bookings.get(id)?.stint.span != held.span
   })
 }
 

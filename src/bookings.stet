@@ -2,6 +2,7 @@
 // last of the air, the second is judged with the first one's booking already in the book.
 import calls { Edit, Seen }
 import server/backend { Tx, User }
+import server/private_rows { Private }
 import ../share/air { Stint }
 import ../share/minutes { last_mark, mark, Minute, Span }
 import ../share/plan { out_of_order, Plan }
@@ -13,7 +14,7 @@ import ./notices { Cause }
 import ./sound_book {
   changed_rows_are_enough, is_sound, part_has_room, saving_with_room, spares_the_compressor,
 }
-import ./state { Booking, State }
+import ./state { Booking, Notice, State }
 import ./wall_clock
 
 // The stint that a plan asks for, or none if its tool isn't in service or its times are out of
@@ -106,6 +107,7 @@ pub fn cancel_coming(edit db: State, tx: Tx, cause: Cause, is_affected: pure fn(
   }
 
   claim if spares_the_compressor(old db, minute) { spares_the_compressor(db, minute) }
+  claim tells_of_each_removal(old db, db, tx.user_id, cause)
 
   now = wall_clock.minute_at(tx.now)
   unfinished = book.unfinished(db, now)
@@ -120,6 +122,8 @@ pub fn cancel_coming(edit db: State, tx: Tx, cause: Cause, is_affected: pure fn(
       db.bookings.row(unfinished[i].0) == unless_cancelled(unfinished[i].1, now, is_affected)
     }
 
+    invariant tells_of_each_removal(old db, db, tx.user_id, cause)
+
     if saved.stint.span.stage(now) is :coming and is_affected(saved.stint) {
       db.bookings.remove(id)
       notices.send(edit db, tx, id, saved, cause)
@@ -132,6 +136,17 @@ pub fn cancel_coming(edit db: State, tx: Tx, cause: Cause, is_affected: pure fn(
 spec fn unless_cancelled(held: Booking?, now: Minute, is_affected: fn(Stint) -> Bool) -> Booking? {
   stint = try held?.stint
   if now < stint.span.start and is_affected(stint) { none } else { held }
+}
+
+spec fn tells_of_each_removal(before: State, after: State, by_id: Text, cause: Cause) -> Bool {
+  every id: Text {
+    if before.bookings.row(id)?.stint is some(lost)
+        and after.bookings.row(id) is none
+        and lost.preparator_id != by_id {
+      notice = Notice { cause, by_id, tool_id: lost.tool_id, span: lost.span }
+      after.notices.row((lost.preparator_id, id)) == Private(lost.preparator_id, notice)
+    }
+  }
 }
 
 // Ends a booking at the next mark. The time that was worked stays, since the compressor did run.

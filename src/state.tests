@@ -12,6 +12,8 @@ fn booking(person: Str, draw: Flow, from: Str, until: Str) -> Booking {
   Booking { stint, specimen: "" }
 }
 
+const coming = booking("ann", 50, "14:00", "15:30")
+
 // It's 10:00, and Ann has a booking that's over, one that's under way and one that's to come.
 fn sample() -> State {
   var db = State { compressor: usual }
@@ -21,7 +23,7 @@ fn sample() -> State {
 
   db.bookings.put("over", booking("ann", 70, "08:00", "09:00"))
   db.bookings.put("begun", booking("ann", 30, "09:30", "10:30"))
-  db.bookings.put("coming", booking("ann", 50, "14:00", "15:30"))
+  db.bookings.put("coming", coming)
   tell_ann(edit db, "gone")
   db
 }
@@ -62,8 +64,14 @@ test "nobody books in someone else's name" {
     == "nobody books in someone else's name"
 }
 
-fn tell_ann(edit db: State, booking_id: Str) {
-  notice = Notice { cause: :cancelled, by_id: "bo", tool_id: "50", span: between("14:00", "15:30") }
+fn tell_ann(edit db: State, booking_id: Str, lost: Booking = coming) {
+  notice = Notice {
+    cause: :cancelled,
+    by_id: "bo",
+    tool_id: lost.stint.tool_id,
+    span: lost.stint.span,
+  }
+
   db.notices.put(("ann", booking_id), Private("ann", notice))
 }
 
@@ -121,7 +129,7 @@ test "nobody can make up a notice, or be rid of one by writing over it" {
 fn verdict_on_owner_saving(id: Str, saved: Booking) -> Text {
   verdict("bo", :owner, db => {
     db.bookings.put(id, saved)
-    tell_ann(edit db, id)
+    tell_ann(edit db, id, sample().bookings.get(id) else never)
   })
 }
 
