@@ -181,6 +181,24 @@ test "each person is offered, and allowed, just what they may do to a booking at
   })
 }
 
+test "a foreman who is demoted or disabled can't cancel a booking that they had seen" {
+  play(() => {
+    (shop, (omar, omar_id)) = (open_shop(), invited("omar", :foreman))
+    make_booking(shop.amina, shop.pen, "10:00", "11:00")
+    cancelling = Server.bookings.cancel(seen(entries_for(omar)[0]))
+    is_disabled = each(false, true)
+    shop.owner.send(
+      if is_disabled {
+        Server.people.set_disabled(omar_id, true)
+      } else {
+        Server.people.set_role(omar_id, :preparator)
+      }
+    )
+    expect omar.post_call(cancelling).status() == if is_disabled { 401 } else { 403 }
+    expect booked(shop) == ["amina Pen 10:00–11:00"]
+  })
+}
+
 test "a booking that has been moved isn't cancelled from a screen that's out of date" {
   play(() => {
     shop = open_shop()
