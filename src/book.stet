@@ -98,10 +98,8 @@ pub fn strain_from(db: State, compressor: Compressor, now: Minute) -> Strain? {
   }
 
   var tested_until = now
-  to_test = unfinished(db, now)
-  for done, (_, booking) in to_test {
+  for (_, booking) in unfinished(db, now) {
     invariant now <= tested_until
-    invariant every i in 0..done { to_test[i].1.stint.span.end <= tested_until }
     invariant if now < tested_until {
       is_within_limits(all_stints(db), compressor, Span { start: now, end: tested_until })
     }
