@@ -4,6 +4,7 @@
 //
 // Nothing here sets a password or an address, since whoever can do that can sign in as anyone, and
 // read what's private to them. People choose their own passwords, by a link that's mailed to them.
+import calls
 import server/backend { After, Staff, Tx }
 import server/members
 import server/password_reset
@@ -11,6 +12,7 @@ import ./account
 import ./account { UserName }
 import ./account_mail
 import ./bookings
+import ./invitations
 import ./roles
 import ./roles { Role }
 import ./state { database, State }
@@ -62,26 +64,34 @@ data Invitation { name: UserName, email: Text, role: Role }
 
 Invitation is backend.Change {
   fn save(self, staff: Staff, edit db: State, edit tx: Tx) {
-    if @role is not :preparator { roles.check_at_least(staff.role, :owner) }
+    if not roles.with_rank(staff.role).may_invite(@role) {
+      fail calls.forbidden("You aren't allowed to do that.")
+    }
+
     member = password_reset.invite(edit tx, @email, members.as_staff(staff), database)
     members.set_role(edit tx, member.id, @role.rank(), members.as_staff(staff), database)
     db.names.put(member.id, @name)
+    db.senders.put(member.id, tx.user_id)
   }
 }
 
-// Removes someone who hasn't accepted, which ends their link and frees their address.
 export mutation withdraw(staff: Staff, edit db: State, edit tx: Tx, id: Text) {
-  members.withdraw_invitation(edit tx, id, members.as_staff(staff), database)
-  db.names.remove(id)
+  invitations.withdraw(staff, edit db, edit tx, id)
 }
 
-export mutation set_role(staff: Staff, edit _db: State, edit tx: Tx, id: Text, role: Role) {
+// Whoever changes an invited person's role becomes the invitation's sender.
+export mutation set_role(staff: Staff, edit db: State, edit tx: Tx, id: Text, role: Role) {
   roles.check_at_least(staff.role, :owner)
+  if tx.members.get(id) is some(member) and member.invited and member.role != role.rank() {
+    db.senders.put(id, tx.user_id)
+  }
+
   members.set_role(edit tx, id, role.rank(), members.as_staff(staff), database)
+  invitations.withdraw_lost(staff, edit db, edit tx, id, role)
 }
 
 // For someone who has left. They're signed out and can't sign in. Their past work stays in the
-// book, and their coming bookings are freed for others.
+// book, and their coming bookings are freed for others. Their open invitations are withdrawn.
 export mutation set_disabled(
   staff: Staff,
   edit db: State,
@@ -91,6 +101,7 @@ export mutation set_disabled(
 ) {
   if is_disabled {
     members.disable(edit tx, id, members.as_staff(staff), database)
+    invitations.withdraw_lost(staff, edit db, edit tx, id, none)
     bookings.cancel_coming(edit db, tx, :cancelled, stint => stint.preparator_id == id)
   } else {
     members.enable(edit tx, id, members.as_staff(staff), database)

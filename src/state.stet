@@ -11,6 +11,7 @@ import ../share/minutes { day_length, Minute, Span }
 import ../share/plan { Remark }
 import ../share/schedule { Hours }
 import ./booking_rules
+import ./invitations
 import ./roles { Role }
 
 // A form shows the message that follows each `where`.
@@ -41,6 +42,10 @@ pub data Notice { cause: Cause, by_id: Text, tool_id: Text, span: Span }
 pub type State {
   // By user id. Show these to others, and not email addresses.
   pub names: store.Table<Text, UserName> = store.Table(),
+
+  // The id of each open invitation's sender, by the invited person's. An invitation from before
+  // senders were saved has no row.
+  pub senders: store.Table<Text, Text> = store.Table(),
   pub compressor: Compressor? = none,  // none until the owner enters it
 
   // By the day on which they were replaced, so that the days before can be drawn as they were.
@@ -77,12 +82,22 @@ pub State is saved_state.Stored {
   // nothing is saved. state.tests breaks each one on purpose.
   fn rules(before: State, after: State, edit tx: saved_state.Tx) {
     // A new table won't compile until it's listed here. Give it a rule, or write `name: _`.
-    State { names, compressor, earlier_figures, hours, tools, bookings, notices } = after
+    State { names, senders, compressor, earlier_figures, hours, tools, bookings, notices } = after
 
     only_own_name = names.all_changes(before.names, (member_id, _, _) => member_id == tx.user_id)
     tx.guard_rule(
       "only staff can set someone else's name",
       only_own_name or tx.role >= Role.foreman.rank(),
+    )
+
+    sends_as_self = senders.all_new_values(before.senders, id => id, id => id == tx.user_id)
+    kept_senders = tx.keeps_rule("nobody invites in someone else's name", sends_as_self)
+    proved require kept_senders
+
+    // The change that accepts an invitation is made for the person who was invited.
+    tx.guard_rule(
+      "an invitation is only accepted while its sender could still send it",
+      invitations.may_accept(before, tx.members, tx.user_id),
     )
 
     is_owner = tx.role >= Role.owner.rank()

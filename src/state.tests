@@ -48,6 +48,37 @@ test "only staff can set someone else's name" {
   expect verdict("bo", :foreman, db => db.names.put("ann", "Ann")) == "ok"
 }
 
+test "nobody invites in someone else's name" {
+  expect verdict("bo", :foreman, db => db.senders.put("ann", "bo")) == "ok"
+  expect verdict("bo", :owner, db => db.senders.put("ann", "cy"))
+    == "nobody invites in someone else's name"
+}
+
+// Ann is invited as `role`, and accepts. Her sender is a foreman.
+fn verdict_on_accepting(role: Role, is_sender_disabled: Bool) -> Text {
+  var tx = saved_state.fake_tx("", monday.start_of_day(), 0)
+  ann = members.add_account(edit tx, "ann", members.no_password(), database)
+  bo = members.add_account(edit tx, "bob", members.no_password(), database)
+  members.set_role(edit tx, ann.id, role.rank(), members.allowed_by_app(), database)
+  members.set_role(edit tx, bo.id, Role.foreman.rank(), members.allowed_by_app(), database)
+  if is_sender_disabled {
+    members.disable(edit tx, bo.id, members.allowed_by_app(), database)
+  }
+
+  var accepting = saved_state.fake_tx(ann.id, monday.start_of_day(), 0), before = State {}
+  accepting.members = tx.members
+  before.senders.put(ann.id, bo.id)
+  saved_state.run_rules(before, State {}, edit accepting)
+  Text(accepting.broken_rule?.text() else "ok")
+}
+
+test "an invitation is only accepted while its sender could still send it" {
+  rule = "an invitation is only accepted while its sender could still send it"
+  expect verdict_on_accepting(:preparator, false) == "ok"
+  expect verdict_on_accepting(:preparator, true) == rule
+  expect verdict_on_accepting(each(Role.foreman, Role.owner), false) == rule
+}
+
 test "only an owner can change the workshop" {
   role = each(Role.owner, Role.foreman)
   expected = if role is :owner { "ok" } else { "only an owner can change the workshop" }
