@@ -36,6 +36,7 @@ Who may do what:
 - A person's log of their bench time goes back 90 days. Older days can still be opened in the book.
 - No two tools have the same name, ignoring case and invisible characters. A tool is never deleted.
 - The page asks before anything that cancels or ends a booking.
+- It also asks before disabling or demoting someone withdraws an invitation, and names the people invited. One that's sent while the question is open goes too, so that nobody can hold off their own removal by sending more.
 
 Limits:
 - The app is in English only.

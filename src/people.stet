@@ -35,6 +35,7 @@ pub data Person {
   email: Text,
   role: Role,
   is_invited: Bool,
+  invited_by: Text?,  // The name of their open invitation's sender, if that's known.
   is_disabled: Bool,
   may_change: Bool,
 }
@@ -46,10 +47,20 @@ export query list(staff: Staff) -> List<Person> {
     email: member.name,
     role: roles.with_rank(member.role),
     is_invited: member.invited,
+    invited_by: database.state().senders
+      .get(member.id)
+      .map(id => account.name_of(database.state(), id)),
     is_disabled: member.disabled,
     may_change: member.role < staff.role
       or (member.role == staff.role and staff.role >= Role.owner.rank() and member.id != staff.id),
   })
+}
+
+// Names those whose invitations would be withdrawn if this person had `role`, or were disabled if
+// that's none. The page asks this at the press, so that its question isn't out of date.
+export query invitations_at_stake(_: Staff, id: Text, role: Role?) -> List<Text> {
+  db = database.state()
+  invitations.lost_with(db, database.members(), id, role).map(it => account.name_of(db, it))
 }
 
 // Adds a member, and mails them a link. Until they've used it, inviting them again sends a new one.

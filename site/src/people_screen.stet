@@ -1,6 +1,7 @@
 // The staff's list of accounts. For anyone else the query is refused, and they get the error page.
 import avatar { Avatar }
 import icons { Icon }
+import locale
 import widgets/dialog
 import widgets/menus
 import ../../src/account
@@ -62,7 +63,11 @@ view InvitationForm(is_owner: Bool) {
 view PersonRow(person: Person, is_owner: Bool) {
   <li tabindex="-1">
     <Avatar name={person.name}/>
-    <div>{person.name}<small>{person.email}</small></div>
+    <div>
+      {person.name}
+      <small>{person.email}</small>
+      if person.invited_by is some(sender) { <small class="sender">"Invited by {sender}"</small> }
+    </div>
     if person.is_invited { <span class="badge warning">"invited"</span> }
     if person.is_disabled { <span class="badge danger">"disabled"</span> }
     <span class="badge">{person.role.name}</span>
@@ -70,10 +75,29 @@ view PersonRow(person: Person, is_owner: Bool) {
   </li>
 }
 
+fn withdrawal_text(names: List<Text>) -> Text {
+  noun = if names.size == 1 { "invitation" } else { "invitations" }
+  "Their {noun} to {locale.list(names)} will be withdrawn."
+}
+
 view PersonMenu(person: Person, is_owner: Bool) {
+  fn set_role(role: Role) {
+    lost = await Server.people.invitations_at_stake(person.id, role)
+    is_agreed = lost.is_empty() or await dialog.confirm(
+      "Make {person.name} a {role.name}?",
+      "{withdrawal_text(lost)} Promoting them again won't undo that.",
+      accept: "Change their role",
+      decline: "Keep their role",
+      is_destructive: true,
+    )
+    if is_agreed { await Server.people.set_role(person.id, role) }
+  }
+
   fn disable() {
-    detail = "They'll be signed out, and their coming bookings will be cancelled. "
+    lost = await Server.people.invitations_at_stake(person.id, none)
+    var detail = "They'll be signed out, and their coming bookings will be cancelled. "
       + "Enabling them again won't bring those back."
+    if not lost.is_empty() { detail += " {withdrawal_text(lost)}" }
     if await dialog.confirm(
       "Disable {person.name}?",
       detail,
@@ -92,7 +116,7 @@ view PersonMenu(person: Person, is_owner: Bool) {
   >
     view label() { <Icon name={icons.ellipsis}/> }
     for role in Role.all.filter(it => is_owner and it != person.role) key role {
-      <menus.MenuItem on.click={await Server.people.set_role(person.id, role)}>
+      <menus.MenuItem on.click={await set_role(role)}>
         "Make {role.name}"
       </menus.MenuItem>
     }
