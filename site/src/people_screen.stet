@@ -83,13 +83,14 @@ fn withdrawal_text(names: List<Text>) -> Text {
 view PersonMenu(person: Person, is_owner: Bool) {
   fn set_role(role: Role) {
     lost = await Server.people.invitations_at_stake(person.id, role)
-    is_agreed = lost.is_empty() or await dialog.confirm(
-      "Make {person.name} a {role.name}?",
-      "{withdrawal_text(lost)} Promoting them again won't undo that.",
-      accept: "Change their role",
-      decline: "Keep their role",
-      is_destructive: true,
-    )
+    is_agreed = lost.is_empty()
+      or await dialog.confirm(
+        "Make {person.name} a {role.name}?",
+        "{withdrawal_text(lost)} Promoting them again won't undo that.",
+        accept: "Change their role",
+        decline: "Keep their role",
+        is_destructive: true,
+      )
     if is_agreed { await Server.people.set_role(person.id, role) }
   }
 
@@ -116,9 +117,7 @@ view PersonMenu(person: Person, is_owner: Bool) {
   >
     view label() { <Icon name={icons.ellipsis}/> }
     for role in Role.all.filter(it => is_owner and it != person.role) key role {
-      <menus.MenuItem on.click={await set_role(role)}>
-        "Make {role.name}"
-      </menus.MenuItem>
+      <menus.MenuItem on.click={await set_role(role)}>"Make {role.name}"</menus.MenuItem>
     }
     if person.is_disabled {
       <menus.MenuItem on.click={await Server.people.set_disabled(person.id, false)}>
