@@ -25,7 +25,7 @@ pub fn add_first_owner() {
     "ADMIN_PASSWORD",
     database,
     Role.owner.rank(),
-    (draft, owner) => { draft.state.names.insert(owner.id, "Owner") },
+    (draft, _) => { draft.state.names.insert(draft.tx.user_id, "Owner") },
   )
 }
 

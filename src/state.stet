@@ -12,6 +12,7 @@ import ../share/plan { Remark }
 import ../share/schedule { Hours }
 import ./booking_rules
 import ./invitations
+import ./names { makes_no_namesakes }
 import ./roles { Role }
 
 // A form shows the message that follows each `where`.
@@ -89,6 +90,12 @@ pub State is saved_state.Stored {
       "only staff can set someone else's name",
       only_own_name or tx.role >= Role.foreman.rank(),
     )
+
+    // An owner who is added from ADMIN_EMAIL begins as "Owner", even if another has that name.
+    if not tx.skips_proof {
+      proved require makes_no_namesakes(before, after)
+        or (before.names.row(tx.user_id) is none and names.row(tx.user_id) == "Owner")
+    }
 
     sends_as_self = senders.all_new_values(before.senders, id => id, id => id == tx.user_id)
     kept_senders = tx.keeps_rule("nobody invites in someone else's name", sends_as_self)

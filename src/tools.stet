@@ -1,7 +1,6 @@
 // The workshop's air tools. Everyone can see them, and the owner keeps the list.
 import calls { Edit }
 import fields
-import unicode
 import server/backend { Tx, User }
 import ../share/air { Stint }
 import ../share/compressor { Flow }
@@ -12,6 +11,7 @@ import ./account
 import ./book
 import ./bookings
 import ./in_the_way
+import ./names { visible_key }
 import ./state { Booking, State, ToolName }
 import ./wall_clock
 
@@ -134,14 +134,4 @@ fn check_name_is_free(db: State, id: Str, name: Str) {
       )
     }
   }
-}
-
-// Pasted text can bring characters that don't show, such as a mark for the direction of writing.
-fn visible_key(name: Str) -> Text {
-  var visible = ""
-  for character in name.chars {
-    if not unicode.is_default_ignorable(character) { visible.push_char(character) }
-  }
-
-  unicode.name_key(visible)
 }

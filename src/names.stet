@@ -1,0 +1,32 @@
+// When two names count as the same, for people and for tools.
+import unicode
+import ./state { State, UserName }
+
+// Pasted text can bring characters that don't show, such as a mark for the direction of writing.
+pub fn visible_key(name: Str) -> Text {
+  var visible = ""
+  for character in name.chars {
+    if not unicode.is_default_ignorable(character) { visible.push_char(character) }
+  }
+
+  unicode.name_key(visible)
+}
+
+// Someone who has no name differs from everyone.
+spec fn differ(one: UserName?, other: UserName?) -> Bool {
+  (some(name), some(other_name)) = (one, other) else return true
+  if visible_key(name) returns key {
+    if visible_key(other_name) returns other_key { key != other_key }
+  }
+}
+
+// Any two people whose names differed before a change still have different names after it.
+pub spec fn makes_no_namesakes(before: State, after: State) -> Bool {
+  every id: Text {
+    every other_id: Text {
+      if id != other_id and differ(before.names.row(id), before.names.row(other_id)) {
+        differ(after.names.row(id), after.names.row(other_id))
+      }
+    }
+  }
+}
