@@ -2,7 +2,6 @@
 
 ## Open questions
 - **What if the server's clock is set back by over a minute?** The book follows it, so work that was over counts as coming again, and rules 1, 3, 5 and 6 can be broken until that time has passed. That work can be cancelled. If its tool's draw has changed since, it counts the old one, and finishing it early fails with a server error. The alternative is a book whose time never goes back, but a clock that once ran a year fast would then close it for a year.
-- **May two people show the same name?** They may, since real names repeat, and each chooses their own. So a preparator can appear in the book as a colleague, or as "Owner". The alternative is to refuse a name that's taken, or to let only staff change names.
 
 ## Rules that always hold
 The air and the compressor:
@@ -21,10 +20,12 @@ Who may do what:
 10. Only an owner sets the compressor's figures, the opening hours and the tools, or gives out roles.
 11. Someone whose booking is cancelled or ended by another person is told which, and by whom. Only they can see or dismiss that notice.
 12. An invitation with a known sender can be accepted only while that sender could still send it.
+13. No renaming or invitation makes two people's names equal.
 
 ## Other rules
 - People join only by invitation. An open one's sender is whoever last sent it, or last changed the invited person's role.
 - Disabling someone withdraws all of their open invitations. Demoting them withdraws those that their new role couldn't send: a foreman keeps those for preparators, and a preparator keeps none. Enabling or promoting them brings none back, and people who have accepted stay as they are.
+- People's names are compared as tools' are. Someone who is only invited, or is disabled, still holds theirs. Anyone may respell their own, and an invitation may be sent again under its own name.
 - Air is in whole litres a minute. The longest run is from 5 minutes to a day, and the rest from 1 minute to a day.
 - Bookings start and end on five-minute marks, within one day's opening hours, up to 90 days ahead. One may start at the mark that has just gone by.
 - A booking that has begun can't be cancelled or moved. It can be made longer or shorter, or finished at the next mark.

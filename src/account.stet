@@ -1,9 +1,11 @@
 // Joining, signing in, and a user's own account.
 import calls { Edit }
+import error
 import server/backend { Password, Session, User }
 import ../share/joining { anyone_may_join }
 import ./access
 import ./account_mail
+import ./names
 import ./state { database, State }
 
 pub type UserName = state.UserName
@@ -23,6 +25,7 @@ export query viewer(user: User, db: State) -> Viewer {
 
 export mutation rename(user: User, edit db: State, change: Edit<UserName>) -> UserName {
   name = change.over(name_of(db, user.id))
+  if not names.is_free(db, user.id, name) { fail calls.invalid(names.taken, field: "name") }
   db.names.put(user.id, name)
   name
 }
@@ -43,6 +46,7 @@ export mutation join(
   if not anyone_may_join { fail calls.forbidden("You need an invitation to join.") }
   account_mail.check_can_send()
   backend.sign_up_with_code(edit session, email, password, code, database, (draft, user) => {
+    if not names.is_free(draft.state, user.id, name) { fail error.bad_request("{names.taken}") }
     draft.state.names.insert(user.id, name)
   })
 }

@@ -12,6 +12,19 @@ pub fn visible_key(name: Str) -> Text {
   unicode.name_key(visible)
 }
 
+pub const taken: Literal = "Someone else has that name. Add a surname or an initial."
+
+// Whether this person may be given `name`. They may always respell the one that they have.
+pub fn is_free(db: State, id: Str, name: UserName) -> Bool {
+  claim result
+    == (not differ(db.names.row(id), name)
+      or every other_id: Text { other_id == id or differ(db.names.row(other_id), name) })
+
+  key = visible_key(name)
+  if db.names.get(id) is some(own) and visible_key(own) == key { return true }
+  db.names.all().values().all(other => visible_key(other) != key)
+}
+
 // Someone who has no name differs from everyone.
 spec fn differ(one: UserName?, other: UserName?) -> Bool {
   (some(name), some(other_name)) = (one, other) else return true

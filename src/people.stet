@@ -13,6 +13,7 @@ import ./account { UserName }
 import ./account_mail
 import ./bookings
 import ./invitations
+import ./names
 import ./roles
 import ./roles { Role }
 import ./state { database, State }
@@ -81,6 +82,7 @@ Invitation is backend.Change {
 
     member = password_reset.invite(edit tx, @email, members.as_staff(staff), database)
     members.set_role(edit tx, member.id, @role.rank(), members.as_staff(staff), database)
+    if not names.is_free(db, member.id, @name) { fail calls.invalid(names.taken, field: "name") }
     db.names.put(member.id, @name)
     db.senders.put(member.id, tx.user_id)
   }

@@ -23,7 +23,10 @@ view AccountScreen() at "/account" in Shell {
         toasts.show("Your name has been saved.", kind: :success)
       }
     >
-      <Field label="Your name" value={edit @name} required autocomplete="name"/>
+      // A draft of one text has no parts, so this gives a refusal's `field` something to name.
+      <fieldset name="name">
+        <Field label="Your name" value={edit @name} required autocomplete="name"/>
+      </fieldset>
       <button>"Save name"</button>
     </form>
     <PasswordForm/>
