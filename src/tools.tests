@@ -7,7 +7,7 @@ import ./main { play }
 
 with scenarios
 
-fn set_draw(person: TestClient, id: Str, draw: Flow) {
+pub fn set_draw(person: TestClient, id: Str, draw: Flow) {
   saved = (person.send(Server.tools.list()).first_where(tool => tool.id == id) else never).details
   _ = person.send(Server.tools.change(id, Edit.of(saved, ToolDetails { ..saved, draw })))
 }
