@@ -3,7 +3,7 @@
 // a booking that the server loses or overlooks shows up.
 import calls { Edit, Seen }
 import random
-import server/scenarios { TestClient, wait }
+import server/scenarios { TestClient, move_clock, wait }
 import ../share/limits { usual }
 import ../share/minutes { at, between, day_of }
 import ../share/plan { Plan }
@@ -302,6 +302,34 @@ fn Game.take_a_step(edit self) {
   @compare_day(@model.now + @dice.below(@scale.ahead))
 }
 
+fn Game.set_clock(edit self, minute: Int) {
+  move_clock(1m * (minute - @model.now))
+  @model.now = minute
+}
+
+// Sets the clock back into each booking since `first`, has the owner finish it, and then puts the
+// clock right.
+fn Game.finish_with_the_clock_set_back(edit self, first: Int) {
+  true_time = @model.now
+  for held in @model.booked.filter(it => it.start >= first).sorted_by(it => -it.start) {
+    minute = (held.start + held.end) / 2
+
+    // The store's time stands still through a step back of up to a minute.
+    if minute >= @model.now - 1 { continue }
+    @set_clock(minute)
+    expected = @model.finish(@people[0].id, held)
+    @note("a Finish that's refused for the clock", expected is none)
+    @note(
+      "a Finish that works despite the clock",
+      expected is some(next) and not next.booked.has(held),
+    )
+    slot = Seen.of(Slot { id: held.id, tool_id: held.tool, span: span_of(held) })
+    @compare(@owner().post_call(Server.bookings.finish(slot)).status(), expected)
+  }
+
+  @set_clock(true_time)
+}
+
 // Each round begins before a midnight, once the last round's bookings are over.
 fn Game.play_a_round(edit self, scale: Scale) {
   @scale = scale
@@ -310,6 +338,7 @@ fn Game.play_a_round(edit self, scale: Scale) {
   @set_hours(Hours { opens: 0, closes: 1440 })
   @set_figures()
   for _ in 0..150 { @take_a_step() }
+  @finish_with_the_clock_set_back(latest)
   @compare_logs()
 }
 
@@ -331,6 +360,8 @@ test "the server allows just what a slow model does" with scenarios {
       "a new draw that reaches a booking",
       "a new draw that's refused",
       "a tool that's withdrawn with bookings",
+      "a Finish that's refused for the clock",
+      "a Finish that works despite the clock",
     ] {
       expect game.met.has(case)
     }

@@ -5,19 +5,20 @@ import ../share/air { Stint }
 import ../share/minutes { last_mark, Minute }
 import ../share/schedule { double_booking }
 import ./book
-import ./sound_book { has_same_past, is_sound }
+import ./sound_book { has_no_double_booking, has_same_past, is_sound }
 import ./state { Booking, Cause, Notice, State }
 import ./wall_clock
 
 pub fn guard(before: State, after: State, edit tx: Tx) {
   now = wall_clock.minute_at(tx.now)
-  tx.guard_rule(
-    "there's always enough air, and no run is too long",
-    keeps_within_limits(before, after, now),
-  )
+  is_within = keeps_within_limits(before, after, now)
+  tx.guard_rule("there's always enough air, and no run is too long", is_within)
   tx.guard_rule("no tool or person is booked twice", books_nothing_twice(before, after))
-  tx.guard_rule("a booking agrees with its tool", agrees_with_tools(before, after, now))
-  tx.guard_rule("the past isn't rewritten", keeps_the_past(before, after, now))
+  kept_tools =
+    tx.keeps_rule("a booking agrees with its tool", agrees_with_tools(before, after, now))
+  proved require kept_tools
+  kept_past = tx.keeps_rule("the past isn't rewritten", keeps_the_past(before, after, now))
+  proved require kept_past
   is_told = tells_of_losses(before, after, tx.user_id)
   kept_told = tx.keeps_rule("whoever loses time to another is told", is_told)
   proved require kept_told
@@ -32,6 +33,10 @@ pub fn guard(before: State, after: State, edit tx: Tx) {
   if not tx.skips_proof {
     proved require if is_sound(before, now) { is_sound(after, now) }
     proved require if is_sound(before, now) { has_same_past(before, after, now) }
+
+    // A clock that's set back can leave the book unsound. Even then, a mutation has to give its own
+    // refusal, and not leave that to a guard, whose answer is a server error.
+    proved require if before.compressor is not none and has_no_double_booking(before) { is_within }
   }
 }
 

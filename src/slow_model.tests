@@ -43,6 +43,7 @@ pub fn Model.finish(self, caller: Str, held: Work) -> Model? {
   if not @is_under_way(held) or not @may_end(caller, held) { return none }
   finished = Work { ..held, end: (@now / 5 + 1) * 5 }
   var next = Model { ..self, booked: @booked.filter(it => it != held) + [finished] }
+  if finished != held and not next.has_air_and_tool_for(finished) { return none }
   if finished != held and caller != held.person { next.told.push((held.person, held.id)) }
   next
 }
@@ -128,6 +129,16 @@ fn Model.if_possible(self) -> Model? {
   }
 
   self
+}
+
+// Whether what's left of this work is possible, which it is unless the clock has been set back.
+fn Model.has_air_and_tool_for(self, work: Work) -> Bool {
+  (first, air) = @air_by_minute()
+  @draws.get(work.tool) == work.draw
+    and not @out_of_service.has(work.tool)
+    and air[@now - first..work.end - first].all(drawn => drawn <= @figures.supply)
+    and not @runs()
+      .any(((start, end)) => start <= @now < end and end - start > @figures.longest_run)
 }
 
 fn Model.may_start(self, wanted: Work) -> Bool {

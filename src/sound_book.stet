@@ -136,7 +136,11 @@ pub proof fn saving_with_room(before: State, after: State, id: Text, wanted: Sti
     spares_the_compressor(after, now) and has_no_double_booking(after)
   }
 
-  if not is_sound(before, now) { return }
+  claim if has_no_double_booking(before) and after.bookings.row(id) is some(saved) {
+    fits_in(after, saved, now)
+  }
+
+  if not has_no_double_booking(before) { return }
   figures = before.compressor else return
   time_left = wanted.span.left_at(now) else return
   others = all_but(all_stints(before), before.bookings.row(id)?.stint)
