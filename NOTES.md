@@ -1,7 +1,7 @@
 # Notes
 
 ## Open questions
-- **What if the server's clock is set back by over a minute?** The book follows it, so work that was over counts as coming again, and rules 1, 3, 5 and 6 can be broken until that time has passed. That work can be cancelled. If its tool's draw has changed since, it counts the old one, and finishing it early fails with a server error. The alternative is a book whose time never goes back, but a clock that once ran a year fast would then close it for a year.
+None.
 
 ## Rules that always hold
 The air and the compressor:
@@ -42,6 +42,10 @@ Who may do what:
 Limits:
 - The app is in English only.
 - The book keeps the workshop's wall clock (Africa/Casablanca), whatever a device says, by the zone data that it was built with. When Morocco changes its clocks, bookings keep their wall times, and a run across that night is miscounted by an hour.
+- The book follows a server's clock that's set back by over a minute. Work that was over then counts as coming again and can be cancelled, so rules 1, 3, 5 and 6 can be broken until that time has passed. Meanwhile these are refused, with a message to check the server's clock:
+  - a Finish that would shorten a booking, if its tool has another draw or is out of service, or the time that it keeps doesn't fit the figures;
+  - a change to a booking that has begun, if its tool has another draw;
+  - any change to the tools that leaves a booking that isn't over at odds with its own tool.
 - There's no allowance for each person, so one preparator could use up every run for 90 days. Staff can cancel those bookings.
 - Past work is shown against the figures at the end of its day. If they're tightened at noon, the morning can read "80 L/min" beside "The supply is 30".
 - If a longer rest joins past work into a run of over a day, that run may be shown without its far end.

@@ -52,10 +52,15 @@ fn keeps_within_limits(before: State, after: State, now: Minute) -> Bool {
     return book.strain_from(after, compressor, now) is none
   }
 
-  after.bookings.all_changes(before.bookings, (_, _, saved) => {
-    span = saved?.stint.span else return true
-    book.strain_during(after, compressor, span.left_at(now) else return true) is none
-  })
+  after.bookings.all_changes(
+    before.bookings,
+    (_, _, saved) => fits(after, saved else return true, now),
+  )
+}
+
+pub fn fits(db: State, booking: Booking, now: Minute) -> Bool {
+  compressor = db.compressor else return false
+  book.strain_during(db, compressor, booking.stint.span.left_at(now) else return true) is none
 }
 
 fn books_nothing_twice(before: State, after: State) -> Bool {
@@ -123,11 +128,15 @@ fn agrees_with_tools(before: State, after: State, now: Minute) -> Bool {
     (_, _, saved) => agrees(after, saved else return true),
   )
   bookings_agree and after.tools.all_changes(before.tools, (_, _, tool) => {
-    tool is not none and book.unfinished(after, now).all(((_, booking)) => agrees(after, booking))
+    tool is not none and all_agree(after, now)
   })
 }
 
-fn agrees(db: State, booking: Booking) -> Bool {
+pub fn all_agree(db: State, now: Minute) -> Bool {
+  book.unfinished(db, now).all(((_, booking)) => agrees(db, booking))
+}
+
+pub fn agrees(db: State, booking: Booking) -> Bool {
   tool = db.tools.get(booking.stint.tool_id) else return false
   tool.is_in_service and tool.draw == booking.stint.draw
 }

@@ -10,6 +10,7 @@ import ../share/schedule { Schedule }
 import ../share/terms { may_book, nearby_stints_decide }
 import ./access
 import ./book
+import ./booking_rules
 import ./notices { Cause }
 import ./sound_book {
   changed_rows_are_enough, is_sound, part_has_room, saving_with_room, spares_the_compressor,
@@ -50,6 +51,11 @@ export mutation reserve(edit db: State, edit tx: Tx, plan: Plan) -> Text {
   id
 }
 
+// In a sound book, this is false of any booking that isn't over. It takes a clock that's set back.
+spec fn began_with_another_draw(db: State, held: Stint, now: Minute) -> Bool {
+  held.span.start <= now and db.tools.row(held.tool_id)?.draw != held.draw
+}
+
 export mutation change(
   user: User,
   edit db: State,
@@ -66,16 +72,23 @@ export mutation change(
   }
 
   // A change that the terms allow is accepted, unless it conflicts with one that was saved
-  // meanwhile.
+  // meanwhile, or would alter the air that has been drawn.
   claim if (old db).bookings.row(id) is some(held) and held.stint.preparator_id == user.id {
     if edited.over(Plan(held.stint.tool_id, held.stint.span, held.specimen)) returns wanted {
-      succeeds == is_allowed(old db, old tx.user_id, now, wanted, held.stint)
+      succeeds
+        == (is_allowed(old db, old tx.user_id, now, wanted, held.stint)
+          and not began_with_another_draw(old db, held.stint, now))
     }
   }
 
-  saved = access.booking(db, user, id, :change, wall_clock.minute_at(tx.now))
+  minute = wall_clock.minute_at(tx.now)
+  saved = access.booking(db, user, id, :change, minute)
   plan = edited.over(Plan(saved.stint.tool_id, saved.stint.span, saved.specimen))
   booking = checked_booking(db, tx, plan, replacing: saved.stint)
+  if saved.stint.span.start <= minute and booking.stint.draw != saved.stint.draw {
+    fail calls.invalid("This booking can't be changed. Ask the owner to check the server's clock.")
+  }
+
   spec stint = booking.stint
   db.bookings.put(id, booking)
   proof saving_with_room(old db, db, id, stint, now)
@@ -151,6 +164,12 @@ spec fn tells_of_each_removal(before: State, after: State, by_id: Text, cause: C
 
 // Ends a booking at the next mark. The time that was worked stays, since the compressor did run.
 export mutation finish(user: User, edit db: State, edit tx: Tx, seen: Seen<Slot>) {
+  // The clock is never blamed while the book is sound.
+  spec minute = wall_clock.minute_at(old tx.now)
+  claim if access.booking(old db, user, seen.value.id, :finish, minute) returns held {
+    if is_sound(old db, minute) and seen.value == Slot(seen.value.id, held) { succeeds }
+  }
+
   (id, now) = (seen.value.id, wall_clock.minute_at(tx.now))
   saved = access.booking(db, user, id, :finish, now)
   seen.check_unchanged(Slot(id, saved))
@@ -160,13 +179,20 @@ export mutation finish(user: User, edit db: State, edit tx: Tx, seen: Seen<Slot>
   shortened.stint.span.end = next_mark
   spec kept = shortened.stint
   db.bookings.put(id, shortened)
-  notices.send(edit db, tx, id, saved, :cut_short)
   proof {
     if is_sound(old db, now) {
       part_has_room(old db, id, saved.stint, kept, now)
       saving_with_room(old db, db, id, kept, now)
     }
   }
+
+  // If the clock has been set back, this may be work that was over when its tool or the figures
+  // changed.
+  if not booking_rules.agrees(db, shortened) or not booking_rules.fits(db, shortened, now) {
+    fail calls.invalid("This booking can't be finished. Ask the owner to check the server's clock.")
+  }
+
+  notices.send(edit db, tx, id, saved, :cut_short)
 }
 
 // Gives the caller's booking for this plan, or fails with the reason that they can't have it.

@@ -9,9 +9,11 @@ import ../share/plan { Remark }
 import ./access
 import ./account
 import ./book
+import ./booking_rules
 import ./bookings
 import ./in_the_way
 import ./names { visible_key }
+import ./sound_book { matches_the_tools }
 import ./state { Booking, State, ToolName }
 import ./wall_clock
 
@@ -40,6 +42,7 @@ export mutation add(user: User, edit db: State, edit tx: Tx, details: ToolDetail
   check_name_is_free(db, id, details.name)
   ToolDetails { name, purpose, draw } = details
   db.tools.insert(id, state.Tool { name, purpose, draw })
+  check_bookings_agree(db, wall_clock.minute_at(tx.now))
   id
 }
 
@@ -56,6 +59,7 @@ export mutation change(
   ToolDetails { name, purpose, draw } = details
   db.tools.put(id, state.Tool { ..saved, name, purpose, draw })
   if draw != saved.draw { apply_draw(edit db, id, draw, wall_clock.minute_at(tx.now)) }
+  if details != shown(id, saved).details { check_bookings_agree(db, wall_clock.minute_at(tx.now)) }
   details
 }
 
@@ -102,9 +106,22 @@ export mutation set_in_service(
 ) {
   saved = access.tool_to_change(db, user, id)
   db.tools.put(id, state.Tool { ..saved, is_in_service })
-  if is_in_service { return }
-  check_is_idle(db, id, wall_clock.minute_at(tx.now))
-  bookings.cancel_coming(edit db, tx, :tool_withdrawn, stint => stint.tool_id == id)
+  now = wall_clock.minute_at(tx.now)
+  if not is_in_service {
+    check_is_idle(db, id, now)
+    bookings.cancel_coming(edit db, tx, :tool_withdrawn, stint => stint.tool_id == id)
+  }
+
+  if is_in_service != saved.is_in_service { check_bookings_agree(db, now) }
+}
+
+// If the clock has been set back, work that was over when its tool changed counts as coming again.
+fn check_bookings_agree(db: State, now: Minute) {
+  claim succeeds == matches_the_tools(db, now)
+
+  if not booking_rules.all_agree(db, now) {
+    fail calls.invalid("The tools can't be changed just now. Check the server's clock.")
+  }
 }
 
 fn check_is_idle(db: State, tool_id: Str, now: Minute) {
