@@ -1,7 +1,9 @@
 # Notes
 
 ## Open questions
-None.
+1. May a job's last, short sitting come before the others? The ticket takes "the earliest mark" each time, so it may: 20 minutes that are left over go in a gap that was too small for the shortest sitting.
+2. May a sitting that's under way be made longer once its job has ended? It may, as any booking can. "Nothing more can be booked" is taken to mean new sittings.
+3. Which notices are the "three earliest"? Those whose bookings start first, since a notice doesn't record when it came.
 
 ## Rules that always hold
 The air and the compressor:
@@ -22,6 +24,13 @@ Who may do what:
 12. An invitation with a known sender can be accepted only while that sender could still send it.
 13. No renaming or invitation makes two people's names equal.
 
+Jobs:
+
+14. A sitting is an ordinary booking, so all of the above holds for it. It stays in its job however it's changed.
+15. Booking a job, or the rest of one, saves every sitting shown or none, and never takes the job past the time that it needs.
+16. Every proposal can be booked whole in the book that it was made from.
+17. Only a job's own person books for it, and not once it has ended. They, a foreman or an owner can end it.
+
 ## Other rules
 - People join only by invitation. An open one's sender is whoever last sent it, or last changed the invited person's role.
 - Disabling someone withdraws all of their open invitations. Demoting them withdraws those that their new role couldn't send: a foreman keeps those for preparators, and a preparator keeps none. Enabling or promoting them brings none back, and people who have accepted stay as they are.
@@ -38,6 +47,18 @@ Who may do what:
 - No two tools have the same name, ignoring case and invisible characters. A tool is never deleted.
 - The page asks before anything that cancels or ends a booking.
 - It also asks before disabling or demoting someone withdraws an invitation, and names the people invited. One that's sent while the question is open goes too, so that nobody can hold off their own removal by sending more.
+- The form says when a single booking, new or moved, would begin at once and so couldn't be cancelled.
+- The timeline shows a word whole or not at all. A booking's details show on hover or focus.
+- Only the three earliest notices show until the rest are asked for. "Dismiss all" dismisses just those that the page had counted, so one that has come or been rewritten since stays.
+
+Jobs:
+- A job has a specimen, and needs from 5 minutes to 200 hours. Its choices are a tool, a first day from today to 90 days ahead, weekdays, a daily From and Until, and the shortest sitting worth starting. They begin as the day that's open in the book, Monday to Saturday, the opening hours and 30 minutes. Times go in five-minute steps.
+- A proposal takes the earliest mark after the present minute at which the person could book the shortest sitting, or all that's still needed if that's less. It makes that as long as fits, up to what's still needed, and repeats with it counted as booked. If only a part of the job fits in the 90 days, that part can be booked.
+- The sittings that are shown stay as they are until a choice is changed or "Book it" is refused. It's refused, with a fresh proposal, only if one of them can no longer be booked, or the job's missing time has changed. So one whose mark has just gone by is still booked, and begins at once.
+- Nothing is rebooked by itself. A job whose sittings total less than it needs is short, and "Book the rest" plans the missing time with its last choices, from today. One that's lengthened by hand can be over.
+- A sitting that's under way counts as worked up to the present minute, and as booked from there.
+- A job is in its person's list until it's ended, or it's not short and all its sittings are over.
+- Ending a job cancels its sittings that haven't begun, after a question that gives their number. It's refused if there are more by the time that's answered. Staff can end another's job only while it has a coming sitting, so its person always gets a notice.
 
 Limits:
 - The app is in English only.
