@@ -43,10 +43,16 @@
 }
 .placed { position: absolute; inset-block: 0; font-size: 0.75rem; white-space: nowrap }
 
+/* What doesn't fit wraps to a second line, which is hidden. The empty item lets the first wrap too. */
+.whole { display: flex; flex-wrap: wrap; height: 1lh; overflow: hidden; white-space: pre }
+.whole::before { content: ""; height: 100% }
+.whole > * { flex: none }
+
 .lane.hours { min-height: 1.9rem; color: var(--muted-foreground) }
 .hours .placed { align-content: center; text-indent: 0.35rem }
 
-.run, .rest { inset-block: 0.65rem; display: grid; place-content: center; overflow: hidden }
+.run, .rest { inset-block: 0.65rem; display: grid; align-content: center }
+.run .whole, .rest .whole { justify-content: center }
 .run { border-radius: 6px 0 0 6px; background: var(--run); color: white; font-weight: 600 }
 .rest {
   border-radius: 0 6px 6px 0;
@@ -67,6 +73,7 @@
   position: absolute;
   inset: 4px 1px;
   display: grid;
+  grid-template-columns: 100%;
   align-content: center;
   overflow: hidden;
   padding-inline: min(0.4rem, 8%);
@@ -76,7 +83,6 @@
   box-shadow: inset 0 0 0 1px var(--tool);
 }
 .booked > .own { background: var(--tool); color: var(--card) }
-.booked b { overflow: hidden; text-overflow: ellipsis }
 .booked small { color: inherit; font-size: 0.7rem }
 
 /* A tool's lane is hatched, and its openings are laid over that. */

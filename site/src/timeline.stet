@@ -74,10 +74,10 @@ view RunBars(sheet: Sheet, axis: Span) {
   for run in runs(stints_of(sheet), sheet.compressor.rest) key run.start {
     rest = Span { start: run.end, end: run.end + sheet.compressor.rest }
     <Placed axis={axis} span={run} class="run" data-tip="Run {run.text_for(sheet.day)}">
-      if run.length() >= 30 { {length_text(run.length())} }
+      if run.length() >= 30 { <Whole parts={[length_text(run.length())]}/> }
     </Placed>
     <Placed axis={axis} span={rest} class="rest" data-tip="Rest {rest.text_for(sheet.day)}">
-      if rest.length() >= 15 { "rest" }
+      if rest.length() >= 15 { <Whole parts={["rest"]}/> }
     </Placed>
   }
 }
@@ -107,15 +107,32 @@ view ToolLane(sheet: Sheet, tool: Tool, axis: Span, found: List<Opening>, on.pic
 
 view BookedBar(entry: Entry, axis: Span, is_own: Bool) {
   live span = entry.stint.span
+  live details = "{entry.preparator}, {@span.text()}"
+  live name = if is_own { "You" } else { entry.preparator }
 
-  <Placed axis={axis} span={@span} class="booked" data-tip="{entry.preparator}, {@span.text()}">
+  <Placed
+    axis={axis}
+    span={@span}
+    class="booked"
+    role="img"
+    tabindex="0"
+    aria-label={@details}
+    data-tip={@details}
+  >
     <div class.own={is_own}>
-      <b>
-        if is_own { "You" } else { {entry.preparator} }
-      </b>
-      if @span.length() >= 60 { <small>{@span.text()}</small> }
+      <b><Whole parts={@name.words().list().map(word => Text(word))}/></b>
+      if @span.length() >= 60 { <small><Whole parts={[@span.text()]}/></small> }
     </div>
   </Placed>
+}
+
+// Shows as many of `parts` as fit on one line, and never a piece of one.
+view Whole(parts: List<Text>) {
+  <span class="whole">
+    for i, part in parts key i {
+      <span>{if i == 0 { part } else { " {part}" }}</span>
+    }
+  </span>
 }
 
 view OpeningBar(opening: Opening, tool_name: Str, axis: Span, on.pick) {

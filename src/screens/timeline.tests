@@ -1,6 +1,6 @@
 // These scenes read the timeline's drawing back. It's ten hours wide, so an hour is 10%.
-import test_tabs { BrowserTab, css }
-import server/scenarios
+import test_tabs { browser_only, BrowserTab, css }
+import server/scenarios { becomes_true }
 import ../../share/minutes { tuesday }
 import ../fixtures { booked, busy_shop, make_booking, open_shop, set_hours }
 import ../main { play }
@@ -89,5 +89,31 @@ test "the timeline widens for a booking outside the hours, but leaves out the ne
     expect style_of(tab, "[data-tip='Run 23:00–23:30']") == "left:95% width:2.5%"
     expect tab.texts(css(".run-card h3")) == ["Run 04:30–05:00", "Run 23:00–23:30"]
     expect tab.texts(css(".stats dt + dd")) == ["30 L/min", "30 min", "2"]
+  })
+}
+
+test "a booking's details show on hover or focus" {
+  play(() => {
+    (tab, bar) = (busy_shop().amina.open_tab("/"), css("[aria-label=Needle] .booked"))
+    expect tab.attribute(bar, "tabindex") == "0"
+    if each(true, false) { tab.hover(bar) } else { tab.focus(bar) }
+    expect becomes_true(1s, () => tab.texts(css("[role=tooltip]")) == ["amina, 11:30–11:45"])
+  })
+}
+
+test "a bar shows a whole word or none" {
+  browser_only()
+  play(() => {
+    tab = busy_shop().amina.open_tab("/")
+    tab.resize(390, 800)
+    for (tool, is_shown) in [("Chisel", true), ("Needle", false)] {
+      line = tab.bounding_box(css("[aria-label={tool}] b .whole"))
+      word = tab.bounding_box(css("[aria-label={tool}] b .whole > span"))
+      expect if is_shown {
+        word.width <= line.width and word.y == line.y
+      } else {
+        not word.overlaps(line)
+      }
+    }
   })
 }
