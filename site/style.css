@@ -107,6 +107,7 @@ fieldset[name=code] { display: contents }
 .forecast svg { flex: none; margin-top: 0.15em }
 .forecast.misfit { background: var(--destructive-soft) }
 .forecast.misfit p { color: var(--destructive) }
+.forecast + .alert { margin-block: 0.5rem 0 }
 .gauge { display: grid; grid-template-columns: 2rem 1fr 8.5rem; align-items: center; gap: 0.5rem }
 .gauge span { text-align: end; font-variant-numeric: tabular-nums }
 

@@ -3,7 +3,7 @@ import editing { Draft }
 import widgets/dialog { Dialog }
 import widgets/toasts
 import ../../share/air { Stint }
-import ../../share/minutes { length_text }
+import ../../share/minutes { last_mark, length_text, midnight }
 import ../../share/plan { Plan }
 import ../../src/bookings
 import ../../src/sheets { Entry, Sheet }
@@ -62,6 +62,9 @@ view PlanFields(edit draft: Draft<Plan>, sheet: Sheet, replacing: Stint? = none)
   live closes = max(sheet.hours.closes, @held?.until else sheet.hours.closes)
   live first = min(@opens, @draft.from.value() else @opens)
   live last = max(@closes, @draft.until.value() else @closes)
+  live start = @draft.from.value().map(from => midnight(@day) + from)
+  live begins_now = @start == last_mark(sheet.now)
+    and not (replacing is some(stint) and stint.span.start <= sheet.now)
 
   <label>
     "Tool"
@@ -105,5 +108,6 @@ view PlanFields(edit draft: Draft<Plan>, sheet: Sheet, replacing: Stint? = none)
     if @sheet_of_day is some(shown) and @draft.value() is some(plan) {
       <Forecast sheet={shown} plan={plan} replacing={replacing}/>
     }
+    if @begins_now { <p class="alert warning">"This begins now, so it can't be cancelled."</p> }
   </div>
 }

@@ -131,3 +131,34 @@ test "a form that was abandoned leaves nothing in the next one" {
     expect booked(shop).has("Owner Blaster 11:00–11:45")
   })
 }
+
+const begins_now = "This begins now, so it can't be cancelled."
+
+test "the form says when a booking would begin at once, and follows the clock" {
+  play(() => {
+    tab = open_shop().amina.open_tab("/")
+    choose(tab, "Pen · 30 L/min", "09:00", "10:00")
+    expect tab.is_visible(begins_now)
+    tab.type("Day", "2027-03-02")
+    expect not tab.is_visible(begins_now)
+    tab.type("Day", "2027-03-01")
+    tab.type("From", "09:05")
+    expect not tab.is_visible(begins_now)
+    wait(330s)
+    expect tab.is_visible(begins_now)
+  })
+}
+
+test "it says so of a booking that's moved to now, and not of one that has begun" {
+  play(() => {
+    shop = open_shop()
+    make_booking(shop.amina, shop.pen, "10:00", "11:00")
+    tab = shop.amina.open_tab("/")
+    tab.click("Change Pen 10:00–11:00")
+    tab.type("From", "09:00")
+    expect tab.is_visible(begins_now)
+    tab.click("Save")
+    tab.click("Change Pen 09:00–11:00")
+    expect tab.is_visible("Save") and not tab.is_visible(begins_now)
+  })
+}
