@@ -4,6 +4,7 @@ import calls { Edit, Seen }
 import server/backend { Tx, User }
 import server/private_rows { Private }
 import ../share/air { Stint }
+import ../share/compressor { Compressor, Flow }
 import ../share/minutes { last_mark, mark, Minute, Span }
 import ../share/plan { out_of_order, Plan }
 import ../share/schedule { Schedule }
@@ -195,17 +196,23 @@ export mutation finish(user: User, edit db: State, edit tx: Tx, seen: Seen<Slot>
   notices.send(edit db, tx, id, saved, :cut_short)
 }
 
+// Gives the compressor and this tool's draw, or fails if the tool can't be booked at all.
+pub fn figures_for(db: State, tool_id: Str) -> (Compressor, Flow) {
+  compressor =
+    db.compressor else fail calls.invalid("The owner hasn't entered the compressor's figures yet.")
+  tool = db.tools.get(tool_id) else fail calls.not_found("There's no such tool.")
+  if not tool.is_in_service { fail calls.invalid("{tool.name} is out of service.") }
+  (compressor, tool.draw)
+}
+
 // Gives the caller's booking for this plan, or fails with the reason that they can't have it.
 fn checked_booking(db: State, tx: Tx, plan: Plan, replacing: Stint? = none) -> Booking {
   claim succeeds == is_allowed(db, tx.user_id, wall_clock.minute_at(tx.now), plan, replacing)
   claim if succeeds { asked_for(db, tx.user_id, plan) == result.stint }
 
-  compressor =
-    db.compressor else fail calls.invalid("The owner hasn't entered the compressor's figures yet.")
-  tool = db.tools.get(plan.tool_id) else fail calls.not_found("There's no such tool.")
-  if not tool.is_in_service { fail calls.invalid("{tool.name} is out of service.") }
+  (compressor, draw) = figures_for(db, plan.tool_id)
   span = plan.span() else fail calls.invalid(out_of_order)
-  wanted = Stint { preparator_id: tx.user_id, tool_id: plan.tool_id, span, draw: tool.draw }
+  wanted = Stint { preparator_id: tx.user_id, tool_id: plan.tool_id, span, draw }
   schedule = Schedule {
     compressor,
     hours: db.hours,

@@ -4,6 +4,7 @@ import calls { Edit, ExportCall, Seen }
 import time { Date }
 import server/scenarios { TestClient }
 import ../share/compressor { Compressor }
+import ../share/job { Choices, Weekday }
 import ../share/limits { usual }
 import ../share/minutes { clock, monday }
 import ../share/plan { Plan }
@@ -88,4 +89,9 @@ pub fn booked(shop: Shop, day: Date = monday) -> List<Text> {
 
 pub fn seen(entry: Entry) -> Seen<bookings.Slot> {
   Seen.of(bookings.Slot { id: entry.id, tool_id: entry.stint.tool_id, span: entry.stint.span })
+}
+
+// A job's choices as its form first has them.
+pub fn usual_choices(tool_id: Str) -> Choices {
+  Choices { tool_id, weekdays: Weekday.all[..6], from: 8 * 60, until: 18 * 60, shortest: 30 }
 }

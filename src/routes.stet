@@ -6,6 +6,7 @@ import ./account_mail
 import ./bookings
 import ./notices
 import ./people
+import ./proposals
 import ./reset
 import ./sheets
 import ./state { database }
@@ -25,6 +26,7 @@ pub fn add(edit router: backend.Router) {
   bookings.add_routes(edit router)
   notices.add_routes(edit router)
   people.add_routes(edit router)
+  proposals.add_routes(edit router)
   reset.add_routes(edit router)
   sheets.add_routes(edit router)
   tools.add_routes(edit router)
