@@ -47,3 +47,6 @@ pub fn Sitting.length(self) -> Int { @until - @from }
 pub fn Sitting.span(self) -> Span {
   Span { start: midnight(@day) + @from, end: midnight(@day) + @until }
 }
+
+pub const nothing_fits = "Nothing fits. Try a shorter sitting or more days."
+pub const book_has_changed = "The book has changed. Check the new times."

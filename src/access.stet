@@ -5,7 +5,7 @@ import server/private_rows { Private }
 import ../share/minutes { Minute, Span, Stage }
 import ./book
 import ./roles { Role }
-import ./state { Booking, Notice, State, Tool }
+import ./state { Booking, Job, Notice, State, Tool }
 
 pub fn is_staff(user: User) -> Bool { user.role >= Role.foreman.rank() }
 pub fn is_owner(user: User) -> Bool { user.role >= Role.owner.rank() }
@@ -59,6 +59,11 @@ pub fn booking(db: State, user: User, id: Str, action: BookingAction, now: Minut
   saved = db.bookings.get(id) else fail calls.not_found("That booking has been cancelled.")
   if refusal_for(user, saved, action, now) is some(reason) { fail calls.forbidden(reason) }
   saved
+}
+
+// Gives the user's jobs that haven't been ended, with their ids.
+pub fn own_open_jobs(db: State, user: User) -> List<(Text, Job)> {
+  db.jobs.all_with_key(it => it.open_for, user.id).to_list()
 }
 
 // Gives the user's notices, each with its booking's id.

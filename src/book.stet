@@ -75,6 +75,15 @@ pub fn unfinished(db: State, now: Minute) -> List<(Text, Booking)> {
   db.bookings.all_by(it => it.end).from(now + 1).to_list()
 }
 
+pub fn sittings_of(db: State, job_id: Str) -> List<Booking> {
+  db.bookings.all_with_key(it => it.job, job_id).values()
+}
+
+// Gives the minutes in all of a job's sittings, whether or not they've been worked.
+pub fn time_in_job(db: State, job_id: Str) -> Int {
+  sittings_of(db, job_id).sum(booking => booking.stint.span.length())
+}
+
 pub fn stints_near(db: State, span: Span, compressor: Compressor) -> List<Stint> {
   claim agree_near(result, all_stints(db), compressor, span)
 

@@ -91,7 +91,7 @@ export mutation change(
   }
 
   spec stint = booking.stint
-  db.bookings.put(id, booking)
+  db.bookings.put(id, Booking { ..booking, job_id: saved.job_id })
   proof saving_with_room(old db, db, id, stint, now)
   plan
 }
@@ -206,7 +206,7 @@ pub fn figures_for(db: State, tool_id: Str) -> (Compressor, Flow) {
 }
 
 // Gives the caller's booking for this plan, or fails with the reason that they can't have it.
-fn checked_booking(db: State, tx: Tx, plan: Plan, replacing: Stint? = none) -> Booking {
+pub fn checked_booking(db: State, tx: Tx, plan: Plan, replacing: Stint? = none) -> Booking {
   claim succeeds == is_allowed(db, tx.user_id, wall_clock.minute_at(tx.now), plan, replacing)
   claim if succeeds { asked_for(db, tx.user_id, plan) == result.stint }
 

@@ -11,7 +11,9 @@ import ../share/plan { Plan }
 import ../share/schedule { Hours }
 import ./account { signed_in }
 import ./bookings
+import ./jobs
 import ./people { invited }
+import ./proposals
 import ./sheets { Entry }
 import ./tools { ToolDetails }
 import ./workshop
@@ -94,4 +96,15 @@ pub fn seen(entry: Entry) -> Seen<bookings.Slot> {
 // A job's choices as its form first has them.
 pub fn usual_choices(tool_id: Str) -> Choices {
   Choices { tool_id, weekdays: Weekday.all[..6], from: 8 * 60, until: 18 * 60, shortest: 30 }
+}
+
+// Gives the call that books a job just as it's proposed now.
+pub fn proposed_job(person: TestClient, tool_id: Str, needed: Str, first_day: Date) -> ExportCall<Text> {
+  choices = usual_choices(tool_id)
+  sittings = person.send(Server.proposals.propose(clock(needed), first_day, choices))
+  Server.jobs.book_new("Walliserops", clock(needed), choices, sittings)
+}
+
+pub fn book_job(person: TestClient, tool_id: Str, needed: Str, first_day: Date) -> Text {
+  person.send(proposed_job(person, tool_id, needed, first_day))
 }

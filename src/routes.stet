@@ -4,6 +4,7 @@ import server/http
 import ./account
 import ./account_mail
 import ./bookings
+import ./jobs
 import ./notices
 import ./people
 import ./proposals
@@ -24,6 +25,7 @@ pub fn config() -> http.Config {
 pub fn add(edit router: backend.Router) {
   account.add_routes(edit router)
   bookings.add_routes(edit router)
+  jobs.add_routes(edit router)
   notices.add_routes(edit router)
   people.add_routes(edit router)
   proposals.add_routes(edit router)

@@ -7,11 +7,13 @@ import server/saved_state
 import server/store
 import ../share/air { Stint }
 import ../share/compressor { Compressor, Flow }
+import ../share/job { Choices, Needed, Specimen }
 import ../share/minutes { day_length, Minute, Span }
 import ../share/plan { Remark }
 import ../share/schedule { Hours }
 import ./booking_rules
 import ./invitations
+import ./job_rules
 import ./names { makes_no_namesakes }
 import ./roles { Role }
 
@@ -25,15 +27,38 @@ pub type ToolName = Text
 // One physical tool. A workshop with two of a kind lists each under its own name.
 pub data Tool { name: ToolName, purpose: Remark, draw: Flow, is_in_service: Bool = true }
 
-// book.during relies on the length, to know how far to look.
-pub data Booking { stint: Stint, specimen: Remark } where stint.span.length() <= day_length
+// book.during relies on the length, to know how far to look. A booking with a job is a sitting.
+pub data Booking { stint: Stint, specimen: Remark, job_id: Text? = none }
+  where stint.span.length() <= day_length
 
-pub data BookingIndexes { end: store.Index<Minute>, preparator: store.Index<(Text, Minute)> }
+pub data BookingIndexes {
+  end: store.Index<Minute>,
+  preparator: store.Index<(Text, Minute)>,
+  job: store.Index<Text>,
+}
 
 pub BookingIndexes is store.Indexes<Text, Booking> {
   fn add_keys(edit self, _id: Text, booking: Booking) {
     @end.add(booking.stint.span.end)
     @preparator.add((booking.stint.preparator_id, booking.stint.span.start))
+    if booking.job_id is some(job_id) { @job.add(job_id) }
+  }
+}
+
+// What has been worked or booked isn't kept here, but added up from the job's sittings.
+pub data Job {
+  preparator_id: Text,
+  specimen: Specimen,
+  needed: Needed,
+  choices: Choices,
+  is_ended: Bool = false,
+}
+
+pub data JobIndexes { open_for: store.Index<Text> }
+
+pub JobIndexes is store.Indexes<Text, Job> {
+  fn add_keys(edit self, _id: Text, saved: Job) {
+    if not saved.is_ended { @open_for.add(saved.preparator_id) }
   }
 }
 
@@ -54,6 +79,7 @@ pub type State {
   pub hours: Hours = Hours { opens: 8 * 60, closes: 18 * 60 },
   pub tools: store.Table<Text, Tool> = store.Table(),  // by id
   pub bookings: store.Table<Text, Booking, store.InMemory, BookingIndexes> = store.Table(),
+  pub jobs: store.Table<Text, Job, store.InMemory, JobIndexes> = store.Table(),  // by id
 
   // By the id of the person who is told, and then the booking's.
   pub notices: store.Table<(Text, Text), Private<Notice>> = store.Table(),
@@ -83,7 +109,17 @@ pub State is saved_state.Stored {
   // nothing is saved. state.tests breaks each one on purpose.
   fn rules(before: State, after: State, edit tx: saved_state.Tx) {
     // A new table won't compile until it's listed here. Give it a rule, or write `name: _`.
-    State { names, senders, compressor, earlier_figures, hours, tools, bookings, notices } = after
+    State {
+      names,
+      senders,
+      compressor,
+      earlier_figures,
+      hours,
+      tools,
+      bookings,
+      jobs: _,
+      notices,
+    } = after
 
     only_own_name = names.all_changes(before.names, (member_id, _, _) => member_id == tx.user_id)
     tx.guard_rule(
@@ -147,6 +183,7 @@ pub State is saved_state.Stored {
     proved require kept_notices
 
     booking_rules.guard(before, after, edit tx)
+    job_rules.guard(before, after, edit tx)
   }
 }
 

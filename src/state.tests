@@ -14,7 +14,19 @@ fn booking(person: Str, draw: Flow, from: Str, until: Str) -> Booking {
 
 const coming = booking("ann", 50, "14:00", "15:30")
 
-// It's 10:00, and Ann has a booking that's over, one that's under way and one that's to come.
+const job_of_ann = Job {
+  preparator_id: "ann",
+  specimen: "Drotops",
+  needed: 60,
+  choices: Choices { tool_id: "30", weekdays: [:monday], from: 480, until: 1080, shortest: 30 },
+}
+
+fn sitting(from: Str, until: Str, job_id: Str = "job") -> Booking {
+  Booking { ..booking("ann", 30, from, until), job_id }
+}
+
+// It's 10:00, and Ann has a booking that's over, one that's under way and one that's to come. She
+// also has a job with half of its hour booked, and one that has ended.
 fn sample() -> State {
   var db = State { compressor: usual }
   for draw in [30, 50, 70] {
@@ -24,6 +36,9 @@ fn sample() -> State {
   db.bookings.put("over", booking("ann", 70, "08:00", "09:00"))
   db.bookings.put("begun", booking("ann", 30, "09:30", "10:30"))
   db.bookings.put("coming", coming)
+  db.bookings.put("sitting", sitting("17:00", "17:30"))
+  db.jobs.put("job", job_of_ann)
+  db.jobs.put("ended", Job { ..job_of_ann, is_ended: true })
   tell_ann(edit db, "gone")
   db
 }
@@ -242,4 +257,35 @@ test "nothing is added that's already over" {
   var tx = saved_state.fake_tx("bo", monday.start_of_day() + 13h + 38m, Role.preparator.rank())
   saved_state.run_rules(before, after, edit tx)
   expect tx.broken_rule?.text() == past_rule
+}
+
+test "only its person plans a job, and only they or staff end it" {
+  rule = "only its person plans a job, and only they or staff end it"
+  replanned = Job { ..job_of_ann, choices: Choices { ..job_of_ann.choices, shortest: 5 } }
+  ended = Job { ..job_of_ann, is_ended: true }
+  expect verdict("ann", db => db.jobs.put(each("new", "job"), each(replanned, ended))) == "ok"
+  expect verdict("bo", :foreman, db => db.jobs.put("job", ended)) == "ok"
+  expect verdict("bo", db => db.jobs.put("job", ended)) == rule
+  expect verdict("bo", :owner, db => db.jobs.put(each("new", "job"), replanned)) == rule
+  expect verdict("ann", db => db.jobs.put("ended", job_of_ann)) == rule
+  expect verdict("ann", db => db.jobs.put("job", Job { ..job_of_ann, needed: 65 })) == rule
+  expect verdict("ann", db => db.jobs.remove("job")) == rule
+}
+
+test "a sitting stays in its job, and can be lengthened past its time" {
+  expect verdict_on_saving("sitting", sitting("16:30", "18:00")) == "ok"
+  expect verdict_on_saving("sitting", booking("ann", 30, "17:00", "17:30"))
+    == "a sitting stays in its job"
+}
+
+test "a sitting is only added to one's own open job, within its time" {
+  expect verdict_on_saving("new", sitting("12:00", "12:30")) == "ok"
+  unwanted = each(
+    sitting("12:00", "12:35"),
+    sitting("12:00", "12:30", job_id: "ended"),
+    sitting("12:00", "12:30", job_id: "unknown"),
+    Booking { ..booking("bo", 30, "12:00", "12:30"), job_id: "job" },
+  )
+  expect verdict_on_saving("new", unwanted)
+    == "a sitting is only added to one's own open job, within its time"
 }
