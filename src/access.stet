@@ -66,6 +66,25 @@ pub fn own_open_jobs(db: State, user: User) -> List<(Text, Job)> {
   db.jobs.all_with_key(it => it.open_for, user.id).to_list()
 }
 
+pub fn job_to_book(db: State, user: User, id: Str) -> Job {
+  saved = db.jobs.get(id) else fail calls.not_found("There's no such job.")
+  if saved.preparator_id != user.id { fail calls.forbidden("That isn't your job.") }
+  if saved.is_ended { fail calls.forbidden("That job has been ended.") }
+  saved
+}
+
+// Staff end another's job from one of its coming sittings, so its person always gets a notice.
+pub fn job_to_end(db: State, user: User, id: Str, now: Minute) -> Job {
+  saved = db.jobs.get(id) else fail calls.not_found("There's no such job.")
+  if saved.preparator_id == user.id { return saved }
+  if not is_staff(user) { fail calls.forbidden("That isn't your job.") }
+  if book.coming_in_job(db, id, now) == 0 {
+    fail calls.forbidden("That job has no coming sittings.")
+  }
+
+  saved
+}
+
 // Gives the user's notices, each with its booking's id.
 pub fn own_notices(db: State, user: User) -> List<(Text, Notice)> {
   rows = db.notices.all().under(user.id).to_list()

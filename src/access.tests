@@ -3,13 +3,15 @@ import server/access_test { Customer }
 import server/scenarios { TestClient, anonymous }
 import server/two_worlds
 import ../share/limits { usual }
-import ../share/minutes { between }
+import ../share/minutes { between, tuesday }
 import ./account { joined, signed_in }
 import ./bookings
-import ./fixtures { add_tool, open_shop, planned, reserving, Shop }
+import ./fixtures { add_tool, book_job, open_shop, planned, reserving, Shop, usual_choices }
+import ./jobs
 import ./main { play }
 import ./notices
 import ./people { invited }
+import ./proposals
 import ./workshop
 
 // This fails if a user can see or change what's another's, or use what's only for staff. It finds
@@ -23,6 +25,8 @@ test "each route keeps users apart" with scenarios {
     :shared("/_calls/tools/list"),
     :shared("/_calls/workshop/setup"),
     :shared_input("/_calls/bookings/*", "tool_id"),
+    :shared_input("/_calls/jobs/*", "tool_id"),
+    :shared_input("/_calls/proposals/propose", "tool_id"),
   ])
 }
 
@@ -76,6 +80,7 @@ fn set_up_users(name: Str) -> Customer {
   _ = owner.send(Server.workshop.set_compressor(Edit.of(saved, usual)))
   tool = add_tool(owner, "Pen of {name}", 30)
   use_the_book(user, owner, tool)
+  use_a_job(user, tool)
   book_and_shorten(leaver, tool, "14:00", "15:00", "14:30")
   Customer {
     people: [user],
@@ -96,6 +101,15 @@ fn use_the_book(user: TestClient, owner: TestClient, tool: Str) {
   user.send(Server.bookings.finish(reserve_slot(user, tool, "09:00", "09:30")))
   user.send(Server.bookings.cancel(reserve_slot(user, tool, "12:00", "13:00")))
   owner.send(Server.bookings.cancel(reserve_slot(user, tool, "12:00", "13:00")))
+}
+
+// Does the same for a job, and leaves the user with one that's short.
+fn use_a_job(user: TestClient, tool: Str) {
+  user.send(Server.jobs.end(book_job(user, tool, "0:05", tuesday), 1))
+  choices = usual_choices(tool)
+  one_sitting = Server.proposals.propose(5, tuesday, choices)
+  id = user.send(Server.jobs.book_new("Drotops", 60, choices, user.send(one_sitting)))
+  user.send(Server.jobs.book_the_rest(id, 55, choices, user.send(one_sitting)))
 }
 
 fn book_and_shorten(user: TestClient, tool: Str, from: Str, until: Str, sooner: Str) {

@@ -84,6 +84,10 @@ pub fn time_in_job(db: State, job_id: Str) -> Int {
   sittings_of(db, job_id).sum(booking => booking.stint.span.length())
 }
 
+pub fn coming_in_job(db: State, job_id: Str, now: Minute) -> Int {
+  sittings_of(db, job_id).count(booking => booking.stint.span.stage(now) is :coming)
+}
+
 pub fn stints_near(db: State, span: Span, compressor: Compressor) -> List<Stint> {
   claim agree_near(result, all_stints(db), compressor, span)
 

@@ -113,8 +113,8 @@ export mutation cancel(user: User, edit db: State, edit tx: Tx, seen: Seen<Slot>
   proof changed_rows_are_enough(old db, db, now)
 }
 
-// Cancels each booking that hasn't begun and that `is_affected`. This is for staff.
-pub fn cancel_coming(edit db: State, tx: Tx, cause: Cause, is_affected: pure fn(Stint) -> Bool) {
+// Cancels each booking that hasn't begun and that `is_affected`. Only staff may affect another's.
+pub fn cancel_coming(edit db: State, tx: Tx, cause: Cause, is_affected: pure fn(Booking) -> Bool) {
   spec minute = wall_clock.minute_at(tx.now)
   claim every id: Text {
     db.bookings.row(id) == unless_cancelled((old db).bookings.row(id), minute, is_affected)
@@ -138,7 +138,7 @@ pub fn cancel_coming(edit db: State, tx: Tx, cause: Cause, is_affected: pure fn(
 
     invariant tells_of_each_removal(old db, db, tx.user_id, cause)
 
-    if saved.stint.span.stage(now) is :coming and is_affected(saved.stint) {
+    if saved.stint.span.stage(now) is :coming and is_affected(saved) {
       db.bookings.remove(id)
       notices.send(edit db, tx, id, saved, cause)
     }
@@ -147,9 +147,9 @@ pub fn cancel_coming(edit db: State, tx: Tx, cause: Cause, is_affected: pure fn(
   proof changed_rows_are_enough(old db, db, now)
 }
 
-spec fn unless_cancelled(held: Booking?, now: Minute, is_affected: fn(Stint) -> Bool) -> Booking? {
-  stint = try held?.stint
-  if now < stint.span.start and is_affected(stint) { none } else { held }
+spec fn unless_cancelled(held: Booking?, now: Minute, is_affected: fn(Booking) -> Bool) -> Booking? {
+  booking = try held
+  if now < booking.stint.span.start and is_affected(booking) { none } else { held }
 }
 
 spec fn tells_of_each_removal(before: State, after: State, by_id: Text, cause: Cause) -> Bool {

@@ -24,6 +24,22 @@ export mutation book_new(
   id
 }
 
+// `missing` is the time that the sittings were proposed for.
+export mutation book_the_rest(
+  user: User,
+  edit db: State,
+  edit tx: Tx,
+  id: Text,
+  missing: Needed,
+  choices: Choices,
+  sittings: List<Sitting>,
+) {
+  saved = state.Job { ..access.job_to_book(db, user, id), choices }
+  if missing != saved.needed - book.time_in_job(db, id) { fail calls.invalid(book_has_changed) }
+  db.jobs.put(id, saved)
+  add_sittings(edit db, edit tx, id, saved, sittings, missing)
+}
+
 // Books each sitting as any other booking is, with the ones before it already in the book.
 fn add_sittings(
   edit db: State,
@@ -47,6 +63,28 @@ fn add_sittings(
 
     db.bookings.insert(tx.new_id(), Booking { ..booking, job_id })
   }
+}
+
+// Counts the sittings that ending a job would cancel. The page asks this at the press, so that its
+// question isn't out of date.
+export query sittings_at_stake(user: User, db: State, moment: Now, id: Text) -> Int {
+  now = wall_clock.minute_at(moment)
+  _ = access.job_to_end(db, user, id, now)
+  book.coming_in_job(db, id, now)
+}
+
+// `counted` is how many sittings the caller has agreed to cancel.
+export mutation end(user: User, edit db: State, edit tx: Tx, id: Text, counted: Int) {
+  now = wall_clock.minute_at(tx.now)
+  saved = access.job_to_end(db, user, id, now)
+  if book.coming_in_job(db, id, now) > counted {
+    fail calls.invalid("More has been booked for that job since you were asked. Try again.")
+  }
+
+  db.jobs.put(id, state.Job { ..saved, is_ended: true })
+  bookings.cancel_coming(edit db, tx, :cancelled, booking => {
+    booking.job_id == id and booking.stint.preparator_id == saved.preparator_id
+  })
 }
 
 // A job, as its own person sees it. The times are in minutes.

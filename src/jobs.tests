@@ -1,12 +1,18 @@
 // These scenes book and follow jobs by calling the server directly, as anyone could.
-import calls { Edit }
+import calls { Edit, ExportCall }
 import tasks
-import server/scenarios { TestClient, wait }
+import time { Date }
+import server/scenarios { kill, start, TestClient, wait }
 import ../share/minutes { clock, length_text, monday, tuesday }
 import ./fixtures {
-  book_job, booked, entries_for, make_booking, open_shop, planned, proposed_job, usual_choices,
+  book_job, booked, entries_for, make_booking, open_shop, planned, proposed_job, seen, Shop,
+  usual_choices,
 }
 import ./main { play }
+import ./notices
+import ./people { invited }
+import ./proposals
+import ./tools
 
 with scenarios
 
@@ -114,5 +120,122 @@ test "a job is listed until its work is over, and a short one stays" {
     expect listed(shop.amina).is_empty()
     wait(24h)
     expect listed(shop.hassan) == ["1 h 5 min, 1 h, 0 min"]
+  })
+}
+
+// Gives the call that books the rest of amina's job just as it's proposed now.
+fn proposed_rest(
+  shop: Shop,
+  id: Str,
+  tool_id: Str,
+  missing: Str,
+  first_day: Date,
+) -> ExportCall<()> {
+  choices = usual_choices(tool_id)
+  sittings = shop.amina.send(Server.proposals.propose(clock(missing), first_day, choices))
+  Server.jobs.book_the_rest(id, clock(missing), choices, sittings)
+}
+
+fn cancel(person: TestClient, position: Int) {
+  person.send(Server.bookings.cancel(seen(entries_for(person, tuesday)[position])))
+}
+
+test "of two plans for the rest that are booked together, only one is saved" {
+  play(() => {
+    shop = open_shop()
+    id = book_job(shop.amina, shop.pen, "4:00", tuesday)
+    cancel(shop.amina, 1)
+    plans = [3, 4].map(day => proposed_rest(shop, id, shop.pen, "2:00", Date { ..monday, day }))
+    simulate(only: [], () => {
+      expect tasks.map_index(2, i => shop.amina.post_call(plans[i]).status()).sorted() == [200, 400]
+      expect listed(shop.amina) == ["4 h, 0 min, 4 h"]
+    })
+  })
+}
+
+test "the rest is refused if more has gone missing, and the job keeps its last choices" {
+  play(() => {
+    shop = open_shop()
+    id = book_job(shop.amina, shop.pen, "4:00", tuesday)
+    cancel(shop.amina, 1)
+    as_shown = proposed_rest(shop, id, shop.needle, "2:00", monday)
+    cancel(shop.owner, 0)
+    expect shop.amina.send(as_shown) fails e and e.message == book_has_changed
+    expect shop.amina.send(Server.jobs.mine())[0].choices == usual_choices(shop.pen)
+    shop.amina.send(proposed_rest(shop, id, shop.needle, "4:00", monday))
+    expect shop.amina.send(Server.jobs.mine())[0].choices == usual_choices(shop.needle)
+  })
+}
+
+test "a job whose tool goes out of service is short, and the rest outlasts a restart" {
+  play(() => {
+    shop = open_shop()
+    id = book_job(shop.amina, shop.pen, "10:00", tuesday)
+    shop.owner.send(Server.tools.set_in_service(shop.pen, false))
+    expect listed(shop.amina) == ["10 h, 0 min, 0 min"]
+    shop.amina.send(proposed_rest(shop, id, shop.needle, "10:00", tuesday))
+    kill()
+    start([])
+    expect listed(shop.amina) == ["10 h, 0 min, 10 h"]
+  })
+}
+
+test "only its person books for a job, and only they or staff end it" {
+  play(() => {
+    shop = open_shop()
+    id = book_job(shop.amina, shop.pen, "4:00", tuesday)
+    cancel(shop.amina, 1)
+    the_rest = proposed_rest(shop, id, shop.pen, "2:00", monday)
+    for other in [shop.hassan, shop.owner] { expect other.post_call(the_rest).status() == 403 }
+    expect shop.hassan.post_call(Server.jobs.sittings_at_stake(id)).status() == 403
+    expect shop.hassan.post_call(Server.jobs.end(id, 1)).status() == 403
+    (ender, notice_count) = each((shop.amina, 0), (shop.owner, 1), (invited("said", :foreman).0, 1))
+    ender.send(Server.jobs.end(id, 1))
+    expect shop.amina.send(Server.notices.mine()).size == notice_count
+    expect shop.amina.send(the_rest) fails e and e.message == "That job has been ended."
+    expect booked(shop, tuesday).is_empty() and listed(shop.amina).is_empty()
+  })
+}
+
+test "ending a job leaves what has begun, and the person's other bookings" {
+  play(() => {
+    shop = open_shop()
+    id = book_job(shop.amina, shop.pen, "5:00", monday)
+    _ = book_job(shop.amina, shop.pen, "0:30", monday)
+    make_booking(shop.amina, shop.pen, "17:00", "17:30")
+    wait(155m)
+    expect shop.owner.send(Server.jobs.sittings_at_stake(id)) == 1
+    shop.owner.send(Server.jobs.end(id, 1))
+    expect booked(shop).map(it => it.replace("amina Pen ", ""))
+      == ["09:05–11:05", "11:35–13:35", "15:05–15:35", "17:00–17:30"]
+    expect listed(shop.amina) == ["30 min, 0 min, 30 min"]
+  })
+}
+
+test "a job with nothing to come is only ended by its own person" {
+  play(() => {
+    shop = open_shop()
+    id = book_job(shop.amina, shop.pen, "1:00", tuesday)
+    cancel(shop.amina, 0)
+    expect shop.owner.post_call(Server.jobs.end(id, 1)).status() == 403
+    shop.amina.send(Server.jobs.end(id, 1))
+    expect listed(shop.amina).is_empty()
+  })
+}
+
+test "if a job is ended as the rest is booked, no more is cancelled than was counted" {
+  play(() => {
+    shop = open_shop()
+    id = book_job(shop.amina, shop.pen, "4:00", tuesday)
+    cancel(shop.amina, 1)
+    racers = [
+      shop.amina.new_call(proposed_rest(shop, id, shop.pen, "2:00", tuesday)),
+      shop.owner.new_call(Server.jobs.end(id, 1)),
+    ]
+    simulate(only: [], () => {
+      statuses = tasks.map_index(2, i => racers[i].send().status())
+      left = booked(shop, tuesday).size
+      expect (statuses == [200, 400] and left == 2) or (statuses == [403, 200] and left == 0)
+    })
   })
 }

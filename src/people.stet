@@ -115,7 +115,7 @@ export mutation set_disabled(
   if is_disabled {
     members.disable(edit tx, id, members.as_staff(staff), database)
     invitations.withdraw_lost(staff, edit db, edit tx, id, none)
-    bookings.cancel_coming(edit db, tx, :cancelled, stint => stint.preparator_id == id)
+    bookings.cancel_coming(edit db, tx, :cancelled, it => it.stint.preparator_id == id)
   } else {
     members.enable(edit tx, id, members.as_staff(staff), database)
   }

@@ -109,7 +109,7 @@ export mutation set_in_service(
   now = wall_clock.minute_at(tx.now)
   if not is_in_service {
     check_is_idle(db, id, now)
-    bookings.cancel_coming(edit db, tx, :tool_withdrawn, stint => stint.tool_id == id)
+    bookings.cancel_coming(edit db, tx, :tool_withdrawn, it => it.stint.tool_id == id)
   }
 
   if is_in_service != saved.is_in_service { check_bookings_agree(db, now) }
