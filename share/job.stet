@@ -8,19 +8,20 @@ pub type Specimen = Text
 
 // These two are in minutes.
 pub type Needed = Int
-  where mark <= it <= 200 * 60 and it % mark == 0, "Enter from 5 minutes to 200 hours, in five-minute steps."
+  where mark <= it <= 200 * 60 and it % mark == 0,
+    "Enter from 5 minutes to 200 hours, in five-minute steps."
 
 pub type Shortest = Int
   where mark <= it and it % mark == 0, "Enter 5 minutes or more, in five-minute steps."
 
 pub table Weekday | label: Str {
-  monday    | "Mon"
-  tuesday   | "Tue"
-  wednesday | "Wed"
-  thursday  | "Thu"
-  friday    | "Fri"
-  saturday  | "Sat"
-  sunday    | "Sun"
+  monday          | "Mon"
+  tuesday         | "Tue"
+  wednesday       | "Wed"
+  thursday        | "Thu"
+  friday          | "Fri"
+  saturday        | "Sat"
+  sunday          | "Sun"
 }
 
 pub fn weekday_of(day: Date) -> Weekday { Weekday.all[day.weekday() - 1] }

@@ -147,7 +147,11 @@ pub fn cancel_coming(edit db: State, tx: Tx, cause: Cause, is_affected: pure fn(
   proof changed_rows_are_enough(old db, db, now)
 }
 
-spec fn unless_cancelled(held: Booking?, now: Minute, is_affected: fn(Booking) -> Bool) -> Booking? {
+spec fn unless_cancelled(
+  held: Booking?,
+  now: Minute,
+  is_affected: fn(Booking) -> Bool,
+) -> Booking? {
   booking = try held
   if now < booking.stint.span.start and is_affected(booking) { none } else { held }
 }

@@ -1,13 +1,14 @@
 // Finds the first room for a sitting in one day. Asking Schedule.refusal about every mark of 90
-// crowded days would take seconds, so this joins the runs once and tests each slot's air about once.
+// crowded days would take seconds, so this joins the runs once and tests each slot's air about
+// once.
 import ../share/air { peak, Stint }
 import ../share/compressor { Compressor }
 import ../share/minutes { mark, Span }
 import ../share/runs { runs }
 import ../share/schedule { double_booking }
 
-// Gives the earliest part of `window` that has room for `least` minutes, made as long as fits, up to
-// `most`. The window says whose it is, and with which tool.
+// Gives the earliest part of `window` that has room for `least` minutes, made as long as fits, up
+// to `most`. The window says whose it is, and with which tool.
 pub fn first_fit(
   others: [Stint],
   compressor: Compressor,
@@ -28,7 +29,10 @@ pub fn first_fit(
     var end = start
     while end + mark <= min(window.span.end, start + most)
         and leaves_a_rest(all_runs, compressor, Span { start, end: end + mark })
-        and is_free(others, compressor, Stint { ..window, span: Span { start: end, end: end + mark } }) {
+        and is_free(others, compressor, Stint {
+          ..window,
+          span: Span { start: end, end: end + mark },
+        }) {
       end += mark
     }
 

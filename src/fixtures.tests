@@ -99,7 +99,12 @@ pub fn usual_choices(tool_id: Str) -> Choices {
 }
 
 // Gives the call that books a job just as it's proposed now.
-pub fn proposed_job(person: TestClient, tool_id: Str, needed: Str, first_day: Date) -> ExportCall<Text> {
+pub fn proposed_job(
+  person: TestClient,
+  tool_id: Str,
+  needed: Str,
+  first_day: Date,
+) -> ExportCall<Text> {
   choices = usual_choices(tool_id)
   sittings = person.send(Server.proposals.propose(clock(needed), first_day, choices))
   Server.jobs.book_new("Walliserops", clock(needed), choices, sittings)

@@ -25,13 +25,17 @@ pub fn guard(before: State, after: State, edit tx: Tx) {
 
   tx.guard_rule("a sitting stays in its job", stays_in_job)
 
-  is_needed = after.bookings.all_new_values(before.bookings, booking => booking.job_id, job_id => {
-    id = job_id else return true
-    after.jobs.get(id) is some(job)
-      and job.preparator_id == tx.user_id
-      and not job.is_ended
-      and book.time_in_job(after, id) <= job.needed
-  })
+  is_needed = after.bookings.all_new_values(
+    before.bookings,
+    booking => booking.job_id,
+    job_id => {
+      id = job_id else return true
+      after.jobs.get(id) is some(job)
+        and job.preparator_id == tx.user_id
+        and not job.is_ended
+        and book.time_in_job(after, id) <= job.needed
+    },
+  )
 
   tx.guard_rule("a sitting is only added to one's own open job, within its time", is_needed)
 }

@@ -108,6 +108,8 @@ view PlanFields(edit draft: Draft<Plan>, sheet: Sheet, replacing: Stint? = none)
     if @sheet_of_day is some(shown) and @draft.value() is some(plan) {
       <Forecast sheet={shown} plan={plan} replacing={replacing}/>
     }
-    if @begins_now { <p class="alert warning">"This begins now, so it can't be cancelled."</p> }
+    if @begins_now {
+      <p class="alert warning">"This begins now, so it can't be cancelled."</p>
+    }
   </div>
 }

@@ -130,7 +130,9 @@ view BookedBar(entry: Entry, axis: Span, is_own: Bool) {
 view Whole(parts: List<Text>) {
   <span class="whole">
     for i, part in parts key i {
-      <span>{if i == 0 { part } else { " {part}" }}</span>
+      <span>
+        {if i == 0 { part } else { " {part}" }}
+      </span>
     }
   </span>
 }
