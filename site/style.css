@@ -111,6 +111,20 @@ fieldset[name=code] { display: contents }
 .gauge { display: grid; grid-template-columns: 2rem 1fr 8.5rem; align-items: center; gap: 0.5rem }
 .gauge span { text-align: end; font-variant-numeric: tabular-nums }
 
+.job-dialog { width: 56rem }
+.job-dialog form { display: grid; grid-template-columns: 1fr 1fr; gap: 1rem 2rem }
+.job-dialog form > :not(.stack) { grid-column: 1 / -1 }
+.length { display: grid; grid-template-columns: 7rem 7rem 1fr; gap: 0.25rem 0.75rem }
+.length label { display: flex }
+.weekdays { display: grid; grid-template-columns: repeat(7, 1fr); gap: 0.25rem }
+.weekdays label { display: flex; flex-direction: column; align-items: center; gap: 0.15rem }
+.length .field-error, .weekdays .field-error { grid-column: 1 / -1; order: 1 }
+.proposal { align-content: start }
+.proposal p { margin: 0 }
+.sittings span { white-space: nowrap }
+.sittings { max-height: 26rem; overflow-y: auto }
+.sittings li { display: grid; justify-content: start; gap: 0.1rem }
+
 /* While a booking is being saved it can arrive on the sheet, and would seem to clash with itself. */
 form[aria-busy=true] .misfit { visibility: hidden }
 
@@ -124,6 +138,7 @@ form:has(.misfit) .form-error { display: none }
 @media (width < 40rem) {
   .book .stats > :nth-child(n + 3) { display: none }
   .run-card h3 { flex-basis: 100% }
+  .job-dialog form { grid-template-columns: 100% }
   .week { gap: 0.2rem }
   .week .button { width: 1.5rem; min-width: 0 }
   .week .day { padding-inline: 0.2rem; font-size: 0.8rem }

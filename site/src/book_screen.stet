@@ -9,6 +9,7 @@ import ../../src/sheets { Sheet }
 import ./booking_dialog { ChangeBookingDialog, NewBookingDialog }
 import ./day { first_suggestion, openings_of, usable_tools }
 import ./day_figures { DayFigures }
+import ./job_dialog { JobDialog }
 import ./layout { Shell }
 import ./notice_board { NoticeBoard }
 import ./openings { Opening }
@@ -35,6 +36,7 @@ view BookScreen(day: Date? = none) at "/" in Shell {
 view DaySheet(sheet: Sheet) {
   var suggested: Plan? = none
   var changing_id: Text? = none
+  var is_planning_job = false
   live found = openings_of(sheet)
 
   fn suggest(opening: Opening) { @suggested = Plan(opening.tool_id, opening.span) }
@@ -48,6 +50,9 @@ view DaySheet(sheet: Sheet) {
       </p>
     </hgroup>
     <DayPicker day={sheet.day}/>
+    <button disabled={usable_tools(sheet).is_empty()} on.click={@is_planning_job = true}>
+      <Icon name={icons.calendar_range}/>"Book a job"
+    </button>
     <button
       class="primary"
       disabled={usable_tools(sheet).is_empty()}
@@ -74,6 +79,9 @@ view DaySheet(sheet: Sheet) {
   }
   if @suggested is some(plan) {
     <NewBookingDialog sheet={sheet} suggested={plan} on.close={@suggested = none}/>
+  }
+  if @is_planning_job {
+    <JobDialog sheet={sheet} on.close={@is_planning_job = false}/>
   }
 }
 

@@ -52,7 +52,7 @@ pub view Forecast(sheet: Sheet, plan: Plan, replacing: Stint?) {
   }
 }
 
-view Misfit(reason: Str) {
+pub view Misfit(reason: Str) {
   <div class="forecast misfit"><p><Icon name={icons.circle_alert}/>{reason}</p></div>
 }
 

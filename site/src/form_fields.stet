@@ -41,3 +41,33 @@ pub view DialogButtons(accept: Str, on.close) {
     <button class="primary">{accept}</button>
   </footer>
 }
+
+// Hours and minutes, which `on.enter` sends as one number of minutes. Blank hours count as none,
+// and hours that aren't a number are sent as they are, for the form to refuse.
+pub view LengthField(label: Str, initial: Int?, on.enter: Text, ...input) {
+  var hours: Text = if initial is some(length) { "{length / 60}" } else { "" }
+  var minutes = (initial else 0) % 60
+
+  fn enter() {
+    whole = if @hours.is_blank() { some(0) } else { @hours.trim().parse_digits(10) }
+    total = whole?.checked_mul(60)?.checked_add(@minutes)
+    on.enter(if total is some(length) { "{length}" } else { "{@hours} h" })
+  }
+
+  <fieldset class="length">
+    <legend>{label}</legend>
+    <label class="input">
+      <input
+        inputmode="numeric"
+        aria-label="{label}, hours"
+        value={edit @hours}
+        on.input={enter()}
+        ...
+      />
+      <span>"h"</span>
+    </label>
+    <select aria-label="{label}, minutes" value={edit @minutes} on.change={enter()}>
+      for step in 0..60 / mark { <option value={step * mark}>"{step * mark} min"</option> }
+    </select>
+  </fieldset>
+}

@@ -1,0 +1,167 @@
+// The form for a job, or for the rest of one. It shows the sittings while they're being chosen.
+import calls { CallError }
+import editing { Draft }
+import time { Date }
+import widgets/dialog { Dialog }
+import widgets/toasts
+import ../../share/job { book_has_changed, Choices, Needed, Shortest, Sitting, Specimen, Weekday }
+import ../../share/minutes { day_of, length_text }
+import ../../share/schedule { days_ahead }
+import ../../src/jobs { Job }
+import ../../src/proposals
+import ../../src/sheets { Sheet }
+import ./day { usable_tools }
+import ./forecast { Misfit }
+import ./form_fields { Field, LengthField, TimeOptions, ToolOptions }
+import ./proposal { Proposal, ProposedSittings }
+
+data Request { specimen: Specimen, needed: Needed, first_day: Date, choices: Choices }
+
+type Answer = incomplete | waiting | refused(CallError) | proposed(Proposal)
+
+pub view JobDialog(sheet: Sheet, on.close) {
+  var draft = Draft<Request>.blank().preset((edit blank) => begin_new(edit blank, sheet))
+  var answer = Answer.incomplete
+  var has_changed = false
+  live asked = (@draft.needed.value(), @draft.first_day.value(), @draft.choices.value())
+
+  // A proposal doesn't follow the book, so what's booked is always what the person has read.
+  action propose() {
+    restart if running
+
+    (some(needed), some(first_day), some(choices)) = @asked else {
+      @answer = :incomplete
+      return
+    }
+
+    @answer = :waiting
+    sittings = await Server.proposals.propose(needed, first_day, choices) catch e {
+      @answer = :refused(e)
+      return
+    }
+
+    @answer = :proposed(Proposal { needed, choices, sittings })
+  }
+
+  task follow_the_choices {
+    restart on @asked
+
+    @has_changed = false
+    propose()
+  }
+
+  fn book(request: Request) {
+    if @answer is :refused(error) and error.field is not none { fail error }
+    :proposed(Proposal { needed, choices, sittings }) = @answer else {
+      propose()
+      return
+    }
+
+    _ = await Server.jobs.book_new(request.specimen, needed, choices, sittings) catch e {
+      if e.message != book_has_changed { fail e }
+      @has_changed = true
+      propose()
+      return
+    }
+
+    toasts.show("It's in the book.", kind: :success)
+    await on.close()
+  }
+
+  <Dialog aria-label="Book a job" class="job-dialog" on.close={on.close()}>
+    <form edits={edit @draft} key="new" on.submit={await book(form)}>
+      <h2>"Book a job"</h2>
+      <div class="stack">
+        <Field
+          label="Specimen"
+          value={edit @draft.specimen}
+          placeholder="Walliserops from Foum Zguid"
+        />
+        <LengthField
+          label="Time needed"
+          initial={none}
+          form-part={edit @draft.needed}
+          on.enter={editing.enter(edit @draft.needed, value)}
+        />
+        <ChoiceFields draft={edit @draft} sheet={sheet}/>
+      </div>
+      <div class="stack proposal" role="status">
+        if @has_changed { <p class="alert warning">{book_has_changed}</p> }
+        match @answer {
+          :incomplete => <p class="empty">"The sittings will show here."</p>
+          :waiting => <p class="empty">"Finding the sittings…"</p>
+          :refused(error) => <Misfit reason={error.message}/>
+          :proposed(proposal) => <ProposedSittings proposal={proposal}/>
+        }
+      </div>
+      <footer>
+        <button type="button" on.click={on.close()}>"Close"</button>
+        <button
+          class="primary"
+          disabled={@answer is :waiting or (@answer is :proposed(it) and it.sittings.is_empty())}
+        >
+          "Book it"
+        </button>
+      </footer>
+    </form>
+  </Dialog>
+}
+
+fn begin_new(edit draft: Draft<Request>, sheet: Sheet) {
+  today = day_of(sheet.now)
+  is_in_reach = 0 <= time.days_between(today, sheet.day) <= days_ahead
+  draft.first_day.set(if is_in_reach { sheet.day } else { today })
+  draft.choices.set(Choices {
+    tool_id: (usable_tools(sheet).first() else sheet.tools[0]).id,
+    weekdays: Weekday.all.filter(it => it is not :sunday),
+    from: sheet.hours.opens,
+    until: sheet.hours.closes,
+    shortest: 30,
+  })
+}
+
+view ChoiceFields(edit draft: Draft<Request>, sheet: Sheet) {
+  // A choice can be outside the hours, if those have changed since it was made.
+  live times = [
+    @draft.choices.from.value() else sheet.hours.opens,
+    @draft.choices.until.value() else sheet.hours.closes,
+  ]
+  live first = min(sheet.hours.opens, min(@times[0], @times[1]))
+  live last = max(sheet.hours.closes, max(@times[0], @times[1]))
+
+  <label>
+    "Tool" <select value={edit @draft.choices.tool_id}><ToolOptions tools={sheet.tools}/></select>
+  </label>
+  <div class="when">
+    <Field label="First day" type="date" value={edit @draft.first_day} required/>
+    <div>
+      <label>
+        "From"
+        <select value={edit @draft.choices.from}><TimeOptions first={@first} last={@last}/></select>
+      </label>
+    </div>
+    <div>
+      <label>
+        "Until"
+        <select value={edit @draft.choices.until}>
+          <TimeOptions first={@first} last={@last}/>
+        </select>
+      </label>
+    </div>
+  </div>
+  <fieldset name="choices.weekdays" class="weekdays">
+    <legend>"Weekdays"</legend>
+    for weekday in Weekday.all {
+      <label>
+        <input type="checkbox" value={weekday.name} checked={edit @draft.choices.weekdays}/>
+        {weekday.label}
+      </label>
+    }
+  </fieldset>
+  <LengthField
+    label="Shortest sitting"
+    initial={@draft.choices.shortest.value()}
+    form-part={edit @draft.choices.shortest}
+    on.enter={editing.enter(edit @draft.choices.shortest, value)}
+  />
+}
