@@ -56,7 +56,8 @@ pub view LengthField(label: Str, initial: Int?, on.enter: Text, ...input) {
 
   <fieldset class="length">
     <legend>{label}</legend>
-    <label class="input">
+    // A refusal is shown at the hours. The key clears it when it's the minutes that are put right.
+    <label class="input" key={@minutes}>
       <input
         inputmode="numeric"
         aria-label="{label}, hours"

@@ -17,20 +17,36 @@ import ./proposal { Proposal, ProposedSittings }
 
 data Request { specimen: Specimen, needed: Needed, first_day: Date, choices: Choices }
 
-type Answer = incomplete | waiting | refused(CallError) | proposed(Proposal)
+type Answer = incomplete | waiting | nothing_missing | refused(CallError) | proposed(Proposal)
 
-pub view JobDialog(sheet: Sheet, on.close) {
-  var draft = Draft<Request>.blank().preset((edit blank) => begin_new(edit blank, sheet))
+// This is negative if the job is over its time.
+pub fn missing_from(job: Job) -> Int { job.needed - job.worked - job.booked }
+
+pub view JobDialog(sheet: Sheet, rest_of: read Job? = none, on.close) {
+  var draft = Draft<Request>.blank().preset((edit blank) => begin(edit blank, sheet, rest_of))
   var answer = Answer.incomplete
   var has_changed = false
+  var retries = 0
   live asked = (@draft.needed.value(), @draft.first_day.value(), @draft.choices.value())
+  live missing = rest_of.map(missing_from)
+  live title = if rest_of is none { "Book a job" } else { "Book the rest" }
+  live may_book = match @answer {
+    :waiting | :nothing_missing => false
+    :proposed(proposal) => not proposal.sittings.is_empty()
+    else => true  // The press then says what's wrong, or asks again.
+  }
 
   // A proposal doesn't follow the book, so what's booked is always what the person has read.
-  action propose() {
-    restart if running
+  task propose {
+    restart on @asked, @retries
 
-    (some(needed), some(first_day), some(choices)) = @asked else {
+    (some(whole), some(first_day), some(choices)) = @asked else {
       @answer = :incomplete
+      return
+    }
+
+    needed = Needed.of(@missing else whole) else {
+      @answer = :nothing_missing
       return
     }
 
@@ -43,24 +59,23 @@ pub view JobDialog(sheet: Sheet, on.close) {
     @answer = :proposed(Proposal { needed, choices, sittings })
   }
 
-  task follow_the_choices {
-    restart on @asked
-
-    @has_changed = false
-    propose()
-  }
-
   fn book(request: Request) {
     if @answer is :refused(error) and error.field is not none { fail error }
     :proposed(Proposal { needed, choices, sittings }) = @answer else {
-      propose()
+      @retries += 1
       return
     }
 
-    _ = await Server.jobs.book_new(request.specimen, needed, choices, sittings) catch e {
+    {
+      if rest_of is some(job) {
+        await Server.jobs.book_the_rest(job.id, needed, choices, sittings)
+      } else {
+        _ = await Server.jobs.book_new(request.specimen, needed, choices, sittings)
+      }
+    } catch e {
       if e.message != book_has_changed { fail e }
       @has_changed = true
-      propose()
+      @retries += 1
       return
     }
 
@@ -68,21 +83,32 @@ pub view JobDialog(sheet: Sheet, on.close) {
     await on.close()
   }
 
-  <Dialog aria-label="Book a job" class="job-dialog" on.close={on.close()}>
-    <form edits={edit @draft} key="new" on.submit={await book(form)}>
-      <h2>"Book a job"</h2>
+  <Dialog aria-label={@title} class="job-dialog" on.close={on.close()}>
+    <form
+      edits={edit @draft}
+      key={rest_of?.id else "new"}
+      on.input={@has_changed = false}
+      on.submit={await book(form)}
+    >
+      <h2>{@title}</h2>
       <div class="stack">
-        <Field
-          label="Specimen"
-          value={edit @draft.specimen}
-          placeholder="Walliserops from Foum Zguid"
-        />
-        <LengthField
-          label="Time needed"
-          initial={none}
-          form-part={edit @draft.needed}
-          on.enter={editing.enter(edit @draft.needed, value)}
-        />
+        if rest_of is some(job) {
+          <p class="missing">
+            <strong>{job.specimen}</strong>" is {length_text(max(0, missing_from(job)))} short."
+          </p>
+        } else {
+          <Field
+            label="Specimen"
+            value={edit @draft.specimen}
+            placeholder="Walliserops from Foum Zguid"
+          />
+          <LengthField
+            label="Time needed"
+            initial={none}
+            form-part={edit @draft.needed}
+            on.enter={editing.enter(edit @draft.needed, value)}
+          />
+        }
         <ChoiceFields draft={edit @draft} sheet={sheet}/>
       </div>
       <div class="stack proposal" role="status">
@@ -90,25 +116,27 @@ pub view JobDialog(sheet: Sheet, on.close) {
         match @answer {
           :incomplete => <p class="empty">"The sittings will show here."</p>
           :waiting => <p class="empty">"Finding the sittings…"</p>
+          :nothing_missing => <p class="empty">"This job has all the time that it needs."</p>
           :refused(error) => <Misfit reason={error.message}/>
           :proposed(proposal) => <ProposedSittings proposal={proposal}/>
         }
       </div>
       <footer>
         <button type="button" on.click={on.close()}>"Close"</button>
-        <button
-          class="primary"
-          disabled={@answer is :waiting or (@answer is :proposed(it) and it.sittings.is_empty())}
-        >
-          "Book it"
-        </button>
+        <button class="primary" disabled={not @may_book}>"Book it"</button>
       </footer>
     </form>
   </Dialog>
 }
 
-fn begin_new(edit draft: Draft<Request>, sheet: Sheet) {
+fn begin(edit draft: Draft<Request>, sheet: Sheet, rest_of: read Job?) {
   today = day_of(sheet.now)
+  if rest_of is some(job) {
+    Job { specimen, needed, choices, .. } = job
+    draft.set(Request { specimen, needed, first_day: today, choices })
+    return
+  }
+
   is_in_reach = 0 <= time.days_between(today, sheet.day) <= days_ahead
   draft.first_day.set(if is_in_reach { sheet.day } else { today })
   draft.choices.set(Choices {

@@ -3,20 +3,24 @@ import fields
 import time { Date }
 import extra/data_table { DataTable }
 import ../../share/minutes { day_of, day_text, length_text, Minute }
+import ../../src/jobs
 import ../../src/sheets { Entry }
 import ./booking_dialog { ChangeBookingDialog }
 import ./entry_actions { EntryActions }
+import ./job_list { JobList }
 import ./layout { Shell }
 import ./notice_board { NoticeBoard }
 
 view MyBookingsScreen() at "/mine" in Shell {
   live mine = await Server.sheets.mine()
+  live listed_jobs = await Server.jobs.mine()
   var changing_id: Text? = none
 
   <title>"My bookings"</title>
   <main class="flow">
     <NoticeBoard/>
     <header><h1>"My bookings"</h1></header>
+    <JobList listed={@listed_jobs}/>
     <section>
       <h2>"Coming up"</h2>
       if @mine.coming.is_empty() {

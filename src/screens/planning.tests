@@ -87,7 +87,9 @@ test "a job that only partly fits says so, and that much can be booked" {
     expect tab.is_visible("12 h in 12 sittings, ending on Monday 24 May at 09:00.")
     expect sittings(tab)[0] == "Monday 8 March"
     tab.click("Book it")
-    expect shop.amina.send(Server.jobs.mine())[0].booked == 12 * 60
+    tab.visit("/mine")
+    expect tab.is_visible("40 h needed · 0 min worked · 12 h booked")
+      and tab.is_visible("28 h short")
   })
 }
 
@@ -156,6 +158,8 @@ test "a tool that goes out of service meanwhile is a change in the book too" {
     wait(3s)
     tab.click("Book it")
     expect tab.is_visible(changed) and tab.is_visible("Pen is out of service.")
+    tab.type("Tool", "Needle · 20 L/min")
+    expect not tab.is_visible(changed) and sittings(tab)[1] == "08:00–10:00, 10:30–12:30"
   })
 }
 
@@ -167,5 +171,21 @@ test "a job is booked once, whatever the network does" {
     tab.click("Book it")
     wait(45s)
     expect booked(shop, tuesday).size == 2 and tab.count(css("dialog")) == 0
+  })
+}
+
+test "a refusal at a field goes once the field is put right" {
+  play(() => {
+    shop = open_shop()
+    tab = plan(shop.amina, "Pen · 30 L/min", "200")
+    (field, wrong, right) =
+      each(("Time needed, minutes", "5 min", "0 min"), ("Until", "08:00", "18:00"))
+    tab.type(field, wrong)
+    tab.click("Book it")
+    tab.type(field, right)
+    expect tab.count(css(".field-error")) == 0
+    wait(1s)
+    tab.click("Book it")
+    expect booked(shop, tuesday).size == 4
   })
 }
