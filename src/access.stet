@@ -85,6 +85,11 @@ pub fn job_to_end(db: State, user: User, id: Str, now: Minute) -> Job {
   saved
 }
 
+// Whoever may cancel a sitting may end its job.
+pub fn job_to_end_from(user: User, saved: Booking, now: Minute) -> Text? {
+  if refusal_for(user, saved, :cancel, now) is none { saved.job_id } else { none }
+}
+
 // Gives the user's notices, each with its booking's id.
 pub fn own_notices(db: State, user: User) -> List<(Text, Notice)> {
   rows = db.notices.all().under(user.id).to_list()

@@ -24,6 +24,7 @@ pub data Entry {
   tool: Text,
   specimen: Remark,
   actions: List<access.BookingAction>,
+  job_to_end: Text?,  // Its job's id, if the viewer may end that from here.
 }
 
 // One day of the book. `entries` is in order of starting, and includes those on other days that
@@ -168,6 +169,7 @@ fn entries(db: State, user: User, now: Minute, bookings: [(Text, Booking)]) -> L
     tool: tools.name_of(db, booking.stint.tool_id),
     specimen: booking.specimen,
     actions: access.actions_on(user, booking, now),
+    job_to_end: access.job_to_end_from(user, booking, now),
   })
 
   unsorted.sorted_by(entry => entry.stint.span.start)

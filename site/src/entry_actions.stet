@@ -5,9 +5,16 @@ import widgets/dialog
 import ../../share/minutes { Minute }
 import ../../src/bookings { Slot }
 import ../../src/sheets { Entry }
+import ./end_job { EndJobButton }
 
 // `day` is the one that goes without saying.
-pub view EntryActions(entry: Entry, day: Date, now: Minute, on.change: Text) {
+pub view EntryActions(
+  entry: Entry,
+  day: Date,
+  now: Minute,
+  offers_ending_job: Bool = false,
+  on.change: Text,
+) {
   live span = entry.stint.span
   live decision =
     calls.deciding_on(Slot { id: entry.id, tool_id: entry.stint.tool_id, span: @span })
@@ -53,6 +60,9 @@ pub view EntryActions(entry: Entry, day: Date, now: Minute, on.change: Text) {
       <button class="small ghost" aria-label="Cancel {@name}" on.click={await cancel()}>
         "Cancel"
       </button>
+    }
+    if offers_ending_job and entry.job_to_end is some(job_id) {
+      <EndJobButton job_id={job_id} name="that has {@name}"/>
     }
   </span>
 }

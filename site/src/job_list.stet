@@ -2,6 +2,7 @@
 import ../../share/minutes { length_text }
 import ../../src/jobs { Job }
 import ../../src/sheets
+import ./end_job { EndJobButton }
 import ./job_dialog { JobDialog, missing_from }
 
 pub view JobList(listed: List<Job>) {
@@ -39,6 +40,7 @@ view JobRow(job: Job, on.plan) {
       } else if @missing < 0 {
         <span class="badge">"{length_text(-@missing)} over"</span>
       }
+      <EndJobButton job_id={job.id} name="for {job.specimen}"/>
     </span>
   </li>
 }

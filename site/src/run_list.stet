@@ -31,7 +31,13 @@ view RunCard(sheet: Sheet, run: Span, on.change: Text) {
     <ul class="list" tabindex="-1">
       for entry in sheet.entries if run.covers(entry.stint.span) {
         <EntryRow entry={entry} day={sheet.day}>
-          <EntryActions entry={entry} day={sheet.day} now={sheet.now} on.change={on.change(value)}/>
+          <EntryActions
+            entry={entry}
+            day={sheet.day}
+            now={sheet.now}
+            offers_ending_job={true}
+            on.change={on.change(value)}
+          />
         </EntryRow>
       }
     </ul>

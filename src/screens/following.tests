@@ -5,9 +5,11 @@ import server/scenarios { becomes_true, wait }
 import ../../share/job { book_has_changed }
 import ../../share/minutes { monday, tuesday }
 import ../bookings
-import ../fixtures { book_job, booked, entries_for, open_shop, seen, Shop }
+import ../fixtures { book_job, booked, entries_for, make_booking, open_shop, seen, Shop }
 import ../main { play }
+import ../notices
 import ../people { invited }
+import ../sheets
 import ../tools
 import ./planning { sittings }
 
@@ -87,5 +89,57 @@ test "if more goes missing while the rest is being planned, the new times are sh
     wait(1s)
     tab.click("Book it")
     expect progress(tab) == ["Walliserops", "3 h needed · 0 min worked · 3 h booked"]
+  })
+}
+
+test "a foreman ends a job from one of its sittings, and its person dismisses the notices" {
+  set_time_limit(2m)
+  play(() => {
+    (shop, said) = (open_shop(), invited("Said", :foreman).0)
+    _ = book_job(shop.amina, shop.pen, "200:00", tuesday)
+    coming = shop.amina.send(Server.sheets.mine()).coming
+    expect coming.size == 100
+    expect coming[99].stint.span.text_for(monday) == "15:30–17:30 on Tuesday 30 March"
+    wait(26h)
+    expect not shop.hassan.open_tab("/").has_text(css("main"), "End the job")
+    tab = said.open_tab("/")
+    expect tab.count(css("button", text: "End the job")) == 2
+    tab.click("End the job that has Pen 13:00–15:00")
+    expect tab.has_text(css("dialog"), "This cancels the 98 sittings that haven't begun.")
+    tab.click("End it")
+    mine = shop.amina.send(Server.sheets.mine())
+    expect (mine.done + mine.coming).map(it => it.stint.span.text_for(tuesday))
+      == ["08:00–10:00", "10:30–12:30"]
+
+    told = shop.amina.open_tab("/mine")
+    expect progress(told).is_empty() and told.is_visible("You have 98 notices.")
+    expect told.texts(css(".notice p")) == [
+      "Said cancelled your booking of Pen on Tuesday 2 March, 13:00–15:00.",
+      "Said cancelled your booking of Pen on Tuesday 2 March, 15:30–17:30.",
+      "Said cancelled your booking of Pen on Wednesday 3 March, 08:00–10:00.",
+    ]
+    told.set_network(:late_request(2s))
+    told.click("Dismiss all")
+    make_booking(shop.amina, shop.needle, "17:00", "18:00", tuesday)
+    said.send(Server.bookings.cancel(seen(entries_for(said, tuesday)[2])))
+    wait(5s)
+    expect told.texts(css(".notice p"))
+      == ["Said cancelled your booking of Needle on Tuesday 2 March, 17:00–18:00."]
+  })
+}
+
+test "its person ends a job from My bookings, and can call that off" {
+  play(() => {
+    shop = open_shop()
+    _ = book_job(shop.amina, shop.pen, "1:00", tuesday)
+    tab = shop.amina.open_tab("/mine")
+    for (answer, left) in [("Keep it", 1), ("End it", 0)] {
+      tab.click("End the job for Walliserops")
+      expect tab.has_text(css("dialog"), "This cancels the 1 sitting that hasn't begun.")
+      tab.click(answer)
+      expect booked(shop, tuesday).size == left and tab.count(css(".job")) == left
+    }
+
+    expect shop.amina.send(Server.notices.mine()).is_empty()
   })
 }
