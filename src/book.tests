@@ -4,6 +4,7 @@
 import calls { Edit, Seen }
 import random
 import server/scenarios { TestClient, move_clock, wait }
+import ../share/job { Choices, Weekday }
 import ../share/limits { usual }
 import ../share/minutes { at, between, day_of }
 import ../share/plan { Plan }
@@ -11,11 +12,13 @@ import ../share/schedule { Hours, Schedule }
 import ./account { signed_in }
 import ./bookings { Slot }
 import ./fixtures { open_shop }
+import ./jobs
 import ./main { play }
 import ./notices
 import ./people { invited }
+import ./proposals
 import ./sheets { Sheet }
-import ./slow_model { Model, Work }
+import ./slow_model { Model, Undertaking, Work }
 import ./tools { ToolDetails }
 import ./workshop
 
@@ -105,7 +108,7 @@ fn Game.any_work(edit self, person: Person, tool: Str, start: Int) -> Work {
 
 fn next_midnight(minute: Int) -> Int { (minute / 1440 + 1) * 1440 }
 fn span_of(work: Work) -> Span { Span { start: work.start, end: work.end } }
-fn plan_of(work: Work) -> Plan { Plan(work.tool, span_of(work)) }
+fn plan_of(work: Work) -> Plan { Plan(work.tool, span_of(work), work.specimen) }
 
 fn stint_of(work: Work) -> Stint {
   Stint { preparator_id: work.person, tool_id: work.tool, span: span_of(work), draw: work.draw }
@@ -330,15 +333,23 @@ fn Game.finish_with_the_clock_set_back(edit self, first: Int) {
   @set_clock(true_time)
 }
 
+fn Game.latest(self) -> Int {
+  max(@model.booked.map(it => it.end).max() else 0, @model.now)
+}
+
 // Each round begins before a midnight, once the last round's bookings are over.
-fn Game.play_a_round(edit self, scale: Scale) {
+fn Game.begin_a_round(edit self, scale: Scale) {
   @scale = scale
-  latest = max(@model.booked.map(it => it.end).max() else 0, @model.now)
-  @wait_until(next_midnight(latest) + 1440 - min(scale.ahead / 2, 720))
+  @wait_until(next_midnight(@latest()) + 1440 - min(scale.ahead / 2, 720))
   @set_hours(Hours { opens: 0, closes: 1440 })
   @set_figures()
+}
+
+fn Game.play_a_round(edit self, scale: Scale) {
+  first = @latest()
+  @begin_a_round(scale)
   for _ in 0..150 { @take_a_step() }
-  @finish_with_the_clock_set_back(latest)
+  @finish_with_the_clock_set_back(first)
   @compare_logs()
 }
 
@@ -362,6 +373,131 @@ test "the server allows just what a slow model does" with scenarios {
       "a tool that's withdrawn with bookings",
       "a Finish that's refused for the clock",
       "a Finish that works despite the clock",
+    ] {
+      expect game.met.has(case)
+    }
+  })
+}
+
+fn Game.any_choices(edit self) -> Choices {
+  Hours { opens, closes } = @any_hours()
+  day_off = Weekday.all[@dice.below(7)]
+  Choices {
+    tool_id: @any_tool(),
+    weekdays: Weekday.all.filter(it => it != day_off),
+    from: opens,
+    until: closes,
+    shortest: if @dice.below(6) == 0 {
+      @scale.run + 5
+    } else {
+      5 + 5 * @dice.below(@scale.booking / 5)
+    },
+  }
+}
+
+// Plans a new job or the rest of a short one, and books it, sometimes after the book has moved on.
+fn Game.plan_a_job(edit self) {
+  short = @model.jobs.last_where(it => not it.is_ended and @model.missing(it) > 0)
+  is_new = short is none or @dice.below(2) == 0
+  var planned = if short is some(it) and not is_new {
+    copy it
+  } else {
+    Undertaking { id: "new", person: @any_person().id, needed: 5 + 5 * @dice.below(@scale.run / 2) }
+  }
+
+  (missing, choices) = (@model.missing(planned), @any_choices())
+  if @model.out_of_service.has(choices.tool_id) { return }
+  first_day = day_of(@model.now + @dice.below(@scale.ahead))
+  expected = @model.propose(planned.person, missing, first_day.day_number(), choices)
+  sittings = @client_of(planned.person).send(Server.proposals.propose(missing, first_day, choices))
+  expect sittings.map(it => it.span()) == expected.map(span_of)
+  expect sittings.is_empty() or @model.book_for(planned, missing, expected) is not none
+  @note("a last sitting that comes earlier", expected != expected.sorted_by(it => it.start))
+  @note("a job that doesn't fit", sittings.is_empty())
+
+  for _ in 0..@dice.below(4) { @take_a_step() }
+  call = if is_new {
+    @client_of(planned.person)
+      .post_call(Server.jobs.book_new("Drotops", missing, choices, sittings))
+  } else {
+    @client_of(planned.person)
+      .post_call(Server.jobs.book_the_rest(planned.id, missing, choices, sittings))
+  }
+
+  is_booked = call.status() == 200
+  if is_new and is_booked { planned.id = call.text_at("") }
+  @note("a proposal that's out of date", not is_booked and not sittings.is_empty())
+  @note("the rest of a job", is_booked and not is_new)
+  @compare(call.status(), @model.book_for(planned, missing, expected))
+
+  // Only the server knows the new sittings' ids.
+  saved = @client_of(planned.person).send(Server.sheets.mine()).coming
+  for edit work in @model.booked {
+    if work.id == "" {
+      work.id = saved.first_where(it => it.stint.span == span_of(work))?.id else never
+    }
+  }
+}
+
+fn Game.client_of(self, id: Str) -> TestClient {
+  @people.first_where(it => it.id == id)?.client else never
+}
+
+fn Game.end_a_job(edit self) {
+  (held, person) = @any_booking() else return
+  ending = copy (@model.jobs.first_where(it => it.id == held.job) else return)
+  coming = @model.booked.count(it => it.job == ending.id and it.start > @model.now)
+  expected = @model.end_job(person.id, ending)
+  if expected is not none {
+    expect person.client.send(Server.jobs.sittings_at_stake(ending.id)) == coming
+  }
+
+  @note("a job that's ended", expected is not none and coming > 0)
+  @compare(
+    person.client.post_call(Server.jobs.end(ending.id, coming)).status(),
+    expected,
+    refusal: 403,
+  )
+}
+
+fn Game.compare_jobs(self) {
+  for person in @people {
+    listed = @model.jobs.filter(it => {
+      has_work_to_come = @model.booked.any(work => work.job == it.id and work.end > @model.now)
+      it.person == person.id and not it.is_ended and (@model.missing(it) > 0 or has_work_to_come)
+    })
+
+    expect person.client.send(Server.jobs.mine())
+        .map(it => (it.id, Int(it.needed), (it.worked, it.booked)))
+      == listed.map(it => (it.id, it.needed, @model.progress(it)))
+  }
+}
+
+test "jobs are proposed, booked, followed and ended just as a slow model does it" with scenarios {
+  set_time_limit(5m)
+  play(() => {
+    var game = Game(each(0..3))
+    for scale in Scale.all {
+      game.begin_a_round(scale)
+      for _ in 0..80 {
+        match game.dice.below(8) {
+          0..=1 => game.plan_a_job()
+          2 => game.end_a_job()
+          else => game.take_a_step()
+        }
+
+        game.compare_jobs()
+      }
+
+      game.compare_logs()
+    }
+
+    for case in [
+      "a last sitting that comes earlier",
+      "a job that doesn't fit",
+      "a proposal that's out of date",
+      "the rest of a job",
+      "a job that's ended",
     ] {
       expect game.met.has(case)
     }

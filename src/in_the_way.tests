@@ -20,7 +20,7 @@ fn drawn_work(seed: Int) -> List<Work> {
 
 fn saved(booked: [Work]) -> State {
   var db = State { compressor: usual }
-  for Work { id, person, tool, start, end, draw } in booked {
+  for Work { id, person, tool, start, end, draw, specimen: _, job: _ } in booked {
     stint = Stint { preparator_id: person, tool_id: tool, span: Span { start, end }, draw }
     db.bookings.put(id, Booking { stint, specimen: "" })
     db.names.put(person, person)

@@ -2,9 +2,21 @@
 // keeps every booking in one list, walks them a minute at a time, and calls none of the app's code.
 // Each change gives the book as it would then be, or none if it's refused.
 import ../share/compressor { Compressor }
+import ../share/job { Choices }
 import ../share/schedule { Hours }
 
-pub data Work { id: Text, person: Text, tool: Text, start: Int, end: Int, draw: Int }
+pub data Work {
+  id: Text,
+  person: Text,
+  tool: Text,
+  start: Int,
+  end: Int,
+  draw: Int,
+  specimen: Text = "",
+  job: Text? = none,
+}
+
+pub data Undertaking { id: Text, person: Text, needed: Int, is_ended: Bool = false }
 
 pub data Model {
   now: Int,
@@ -14,6 +26,7 @@ pub data Model {
   draws: Map<Text, Int>,  // by tool
   out_of_service: List<Text> = [],
   booked: List<Work> = [],
+  jobs: List<Undertaking> = [],
   told: List<(Text, Text)> = [],  // who has a notice, and about which booking
 }
 
@@ -31,7 +44,10 @@ pub fn Model.change(self, held: Work, wanted: Work) -> Model? {
 
   is_open = @is_open_for(wanted) or (held.start <= wanted.start and wanted.end <= held.end)
   if wanted.person != held.person or not is_in_time or not is_open { return none }
-  Model { ..self, booked: @booked.filter(it => it != held) + [wanted] }.if_possible()
+  Model {
+    ..self,
+    booked: @booked.filter(it => it != held) + [Work { ..wanted, job: held.job }],
+  }.if_possible()
 }
 
 pub fn Model.cancel(self, caller: Str, held: Work) -> Model? {
@@ -78,6 +94,95 @@ pub fn Model.cancel_coming(self, caller: Str, is_affected: fn(Work) -> Bool) -> 
     booked: @booked.filter(it => not lost.has(it)),
     told: @told + lost.filter(it => it.person != caller).map(it => (it.person, it.id)),
   }
+}
+
+// Gives a job's sittings, in the order that the ticket finds them. `first_day` counts from 1970.
+pub fn Model.propose(
+  self,
+  person: Str,
+  needed: Int,
+  first_day: Int,
+  choices: Choices,
+) -> List<Work> {
+  var found = List<Work>(), left = needed
+  while left > 0 {
+    so_far = Model { ..self, booked: @booked + found }
+    var next = so_far.earliest(person, min(choices.shortest, left), first_day, choices) else break
+    while next.end - next.start < left
+        and so_far.suits(Work { ..next, end: next.end + 5 }, choices) {
+      next.end += 5
+    }
+
+    left -= next.end - next.start
+    found.push(next)
+  }
+
+  found
+}
+
+fn Model.earliest(self, person: Str, length: Int, first_day: Int, choices: Choices) -> Work? {
+  draw = @draws.get(choices.tool_id) else never
+  for start in first_day * 1440..(@now / 1440 + 91) * 1440 by 5 {
+    wanted = Work { id: "", person, tool: choices.tool_id, start, end: start + length, draw }
+    if start > @now and @suits(wanted, choices) { return wanted }
+  }
+
+  none
+}
+
+// 1970 began on a Thursday.
+const weekdays: [Str] = [
+  "thursday", "friday", "saturday", "sunday", "monday", "tuesday", "wednesday",
+]
+
+fn Model.suits(self, wanted: Work, choices: Choices) -> Bool {
+  day = wanted.start / 1440
+  if wanted.start < day * 1440 + choices.from or day * 1440 + choices.until < wanted.end {
+    return false
+  }
+
+  if not choices.weekdays.any(it => it.name == weekdays[day % 7]) { return false }
+
+  // No run and rest together last over two days, and walking 90 for each mark would be too slow.
+  nearby = @booked.filter(it => (it.start / 1440 - day).abs() <= 3)
+  Model { ..self, booked: nearby, told: [] }.reserve(wanted) is not none
+}
+
+// Gives the minutes that a job has worked, and those that it still has booked.
+pub fn Model.progress(self, job: Undertaking) -> (Int, Int) {
+  var worked = 0, to_come = 0
+  for work in @booked.filter(it => it.job == job.id) {
+    for minute in work.start..work.end {
+      if minute < @now { worked += 1 } else { to_come += 1 }
+    }
+  }
+
+  (worked, to_come)
+}
+
+pub fn Model.missing(self, job: Undertaking) -> Int {
+  (worked, to_come) = @progress(job)
+  job.needed - worked - to_come
+}
+
+// Books a new job's sittings, or the rest of an old one's.
+pub fn Model.book_for(self, job: Undertaking, missing: Int, sittings: [Work]) -> Model? {
+  if sittings.is_empty() or missing != @missing(job) { return none }
+  var next = copy self
+  if not @jobs.has(job) { next.jobs.push(job) }
+  for sitting in sittings {
+    draw = @draws.get(sitting.tool) else never
+    next = try next.reserve(Work { ..sitting, draw, specimen: "Drotops", job: job.id })
+  }
+
+  next
+}
+
+pub fn Model.end_job(self, caller: Str, job: Undertaking) -> Model? {
+  has_coming = @booked.any(it => it.job == job.id and it.start > @now)
+  if caller != job.person and not (@staff.has(caller) and has_coming) { return none }
+  ended = @jobs.map(it => Undertaking { ..it, is_ended: it.is_ended or it == job })
+  Model { ..self, jobs: ended }.cancel_coming(caller, it => it.job == job.id)
 }
 
 // Gives each run's first minute and its end.
