@@ -10,6 +10,7 @@ import time
 import uuid
 
 PASSWORD = "a-password"
+EVERY_DAY = ["monday", "tuesday", "wednesday", "thursday", "friday", "saturday", "sunday"]
 LOG = pathlib.Path("server.log")
 
 
