@@ -5,7 +5,7 @@ import datetime
 import time
 from concurrent.futures import ThreadPoolExecutor
 
-from built_server import invited, started
+from built_server import EVERY_DAY, invited, started
 
 FIGURES = {"supply": 200, "longest_run": 600, "rest": 300}
 TOOLS = [{"name": f"Pen {number}", "purpose": "", "draw": 30} for number in range(6)]
@@ -19,7 +19,19 @@ def book_every_mark(person, tool_id):
             person.succeed("bookings/reserve", plan={"tool_id": tool_id, "day": day, "from": start, "until": start + 5})
 
 
-def calls_about_many_bookings(tool_ids, person_id):
+def calls_about_a_job(owner, taken_tool_id):
+    tool_id = owner.succeed("tools/add", details={"name": "Scribe", "purpose": "", "draw": 10})
+    first_day = str(datetime.date.fromisoformat(owner.succeed("sheets/of_day")["day"]) + datetime.timedelta(1))
+    choices = {"tool_id": tool_id, "weekdays": EVERY_DAY, "from": 480, "until": 1080, "shortest": 5}
+    for change in [{"tool_id": taken_tool_id}, {"shortest": 605}, {}]:
+        yield "proposals/propose", {"needed": 12000, "first_day": first_day, "choices": {**choices, **change}}
+    sittings = owner.succeed("proposals/propose", needed=12000, first_day=first_day, choices=choices)
+    yield "jobs/book_new", {"specimen": "Drotops", "needed": 12000, "choices": choices, "sittings": sittings}
+    yield "jobs/end", {"id": owner.succeed("jobs/mine")[0]["id"], "counted": len(sittings)}
+
+
+def calls_about_many_bookings(owner, tool_ids, person_id):
+    yield from calls_about_a_job(owner, tool_ids[0])
     figures = [FIGURES, {**FIGURES, "supply": 190}, {**FIGURES, "longest_run": 1440, "rest": 840}]
     for was, now in zip(figures, figures[1:]):
         yield "workshop/set_compressor", {"change": {"was": was, "now": now}}
@@ -42,7 +54,7 @@ with started() as owner:
     # This follows the machine's speed. A call that judges each booking afresh is well over it.
     allowed = (time.monotonic() - began) / 10
     outcomes = []
-    for export, arguments in calls_about_many_bookings(pens, people[-1].succeed("sheets/of_day")["viewer_id"]):
+    for export, arguments in calls_about_many_bookings(owner, pens, people[-1].succeed("sheets/of_day")["viewer_id"]):
         began = time.monotonic()
         status, _ = owner.call(export, **arguments)
         outcomes.append((export, status, round(time.monotonic() - began, 2)))
