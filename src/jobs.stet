@@ -2,12 +2,18 @@
 import calls
 import server/backend { Now, Tx, User }
 import ../share/job { book_has_changed, Choices, Needed, nothing_fits, Sitting, Specimen }
+import ../share/minutes { Minute }
 import ../share/plan { Plan }
+import ../share/terms { may_book, nearby_stints_decide }
 import ./access
 import ./book
 import ./bookings
+import ./job_terms { book_with, may_book_all, may_follow, minutes_in, stint_of }
+import ./sound_book { adding_one_more, changed_rows_are_enough, is_sound, only_adds_what_fits }
 import ./state { Booking, State }
 import ./wall_clock
+
+part proofs/jobs
 
 export mutation book_new(
   edit db: State,
@@ -17,10 +23,23 @@ export mutation book_new(
   choices: Choices,
   sittings: List<Sitting>,
 ) -> Text {
+  spec now = wall_clock.minute_at(old tx.now)
+  claim succeeds
+    == (sittings.size > 0
+      and minutes_in(sittings) <= needed
+      and may_book_all(old db, old tx.user_id, choices.tool_id, now, sittings))
+  claim if succeeds {
+    is_permutation(
+      book.all_stints(db),
+      book_with(old db, old tx.user_id, choices.tool_id, sittings),
+    ) and only_adds_sittings(old db, db, result, specimen)
+  }
+
   id = tx.new_id()
   saved = state.Job { preparator_id: tx.user_id, specimen, needed, choices }
+  check_total(sittings, needed)
   db.jobs.insert(id, saved)
-  add_sittings(edit db, edit tx, id, saved, sittings, needed)
+  add_sittings(edit db, edit tx, id, saved, sittings)
   id
 }
 
@@ -34,35 +53,79 @@ export mutation book_the_rest(
   choices: Choices,
   sittings: List<Sitting>,
 ) {
+  spec now = wall_clock.minute_at(old tx.now)
+  claim succeeds
+    == ((old db).jobs.row(id) is some(held)
+      and held.preparator_id == user.id
+      and not held.is_ended
+      and missing == held.needed - book.time_in_job(old db, id)
+      and sittings.size > 0
+      and minutes_in(sittings) <= missing
+      and may_book_all(old db, old tx.user_id, choices.tool_id, now, sittings))
+  claim if succeeds and (old db).jobs.row(id) is some(held) {
+    is_permutation(
+      book.all_stints(db),
+      book_with(old db, old tx.user_id, choices.tool_id, sittings),
+    ) and only_adds_sittings(old db, db, id, held.specimen)
+  }
+
   saved = state.Job { ..access.job_to_book(db, user, id), choices }
   if missing != saved.needed - book.time_in_job(db, id) { fail calls.invalid(book_has_changed) }
+  check_total(sittings, missing)
   db.jobs.put(id, saved)
-  add_sittings(edit db, edit tx, id, saved, sittings, missing)
+  add_sittings(edit db, edit tx, id, saved, sittings)
 }
 
-// Books each sitting as any other booking is, with the ones before it already in the book.
-fn add_sittings(
-  edit db: State,
-  edit tx: Tx,
-  job_id: Str,
-  saved: state.Job,
-  sittings: [Sitting],
-  missing: Int,
-) {
+fn check_total(sittings: [Sitting], missing: Int) {
+  claim succeeds == (sittings.size > 0 and minutes_in(sittings) <= missing)
+
   if sittings.is_empty() { fail calls.invalid(nothing_fits) }
   if sittings.sum(it => it.length()) > missing {
     fail calls.invalid("That's more time than the job needs.")
   }
+}
 
-  for sitting in sittings {
+// Books each sitting as any other booking is, with the ones before it already in the book.
+fn add_sittings(edit db: State, edit tx: Tx, job_id: Text, saved: state.Job, sittings: [Sitting]) {
+  spec now = wall_clock.minute_at(old tx.now)
+  spec user_id = old tx.user_id
+  spec tool_id = saved.choices.tool_id
+  claim succeeds == may_book_all(old db, user_id, tool_id, now, sittings)
+  claim if succeeds {
+    is_permutation(book.all_stints(db), book_with(old db, user_id, tool_id, sittings))
+      and only_adds_sittings(old db, db, job_id, saved.specimen)
+  }
+
+  claim if succeeds { only_adds_what_fits(old db, db, user_id, now) }
+  claim if succeeds and is_sound(old db, now) { is_sound(db, now) }
+
+  for done, sitting in sittings {
+    invariant every i in 0..done {
+      may_follow(old db, user_id, tool_id, now, sittings[..i], sittings[i])
+    }
+
+    invariant is_permutation(
+      book.all_stints(db),
+      book_with(old db, user_id, tool_id, sittings[..done]),
+    )
+    invariant only_adds_sittings(old db, db, job_id, saved.specimen)
+    invariant only_adds_what_fits(old db, db, user_id, now)
+
+    proof follows_just_if_allowed(old db, db, user_id, tool_id, now, sittings[..done], sitting)
     Sitting { day, from, until } = sitting
     plan = Plan { tool_id: saved.choices.tool_id, day, from, until, specimen: saved.specimen }
     booking = bookings.checked_booking(db, tx, plan) catch _ {
       fail calls.invalid(book_has_changed)
     }
 
-    db.bookings.insert(tx.new_id(), Booking { ..booking, job_id })
+    id = tx.new_id()
+    spec previous = db
+    spec stint = booking.stint
+    db.bookings.insert(id, Booking { ..booking, job_id })
+    proof adding_one_more(old db, previous, db, id, stint, now)
   }
+
+  proof changed_rows_are_enough(old db, db, now)
 }
 
 // Counts the sittings that ending a job would cancel. The page asks this at the press, so that its

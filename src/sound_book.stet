@@ -6,7 +6,7 @@ import ../share/limits { is_within_limits, shortening_keeps_limits }
 import ../share/minutes { Minute, Span }
 import ../share/reach { reach_is_enough }
 import ../share/runs { is_unbroken, needs_only_its_own_stints }
-import ../share/terms { all_but, are_apart, has_room }
+import ../share/terms { all_but, are_apart, has_room, leaves_the_past }
 import ./book { all_stints, stints_in }
 import ./state { Booking, State }
 
@@ -169,4 +169,65 @@ pub proof fn part_has_room(db: State, id: Text, held: Stint, kept: Stint, now: M
   others_are_the_other_rows(db, id)
   reach_is_enough(others + [held], all_stints(db), figures, time_left)
   shortening_keeps_limits(others, held, kept, figures, time_left)
+}
+
+// Whether no booking has changed, and each new one is this user's, is in time and fits.
+pub spec fn only_adds_what_fits(before: State, after: State, user_id: Str, now: Minute) -> Bool {
+  (if has_no_double_booking(before) { has_no_double_booking(after) }) and every id: Text {
+    after.bookings.row(id) == before.bookings.row(id)
+      or (before.bookings.row(id) is none
+        and after.bookings.row(id) is some(added)
+        and added.stint.preparator_id == user_id
+        and leaves_the_past(added.stint, none, now)
+        and before.tools.row(added.stint.tool_id) is some(tool)
+        and tool.is_in_service
+        and tool.draw == added.stint.draw
+        and fits_in(after, added, now))
+  }
+}
+
+// A booking that has room leaves room for those that were added before it, even in a book that
+// isn't sound.
+pub proof fn adding_one_more(
+  first: State,
+  before: State,
+  after: State,
+  id: Text,
+  wanted: Stint,
+  now: Minute,
+) {
+  require only_adds_what_fits(first, before, wanted.preparator_id, now)
+  require before.bookings.row(id) is none and only_saves(before, after, id, wanted)
+  require leaves_the_past(wanted, none, now)
+  require first.tools.row(wanted.tool_id) is some(tool)
+    and tool.is_in_service
+    and tool.draw == wanted.draw
+  require before.compressor is some(compressor)
+    and has_room(all_but(all_stints(before), none), wanted, compressor, now)
+  claim only_adds_what_fits(first, after, wanted.preparator_id, now)
+  claim is_permutation(all_stints(after), all_stints(before) + [wanted])
+
+  figures = before.compressor else return
+  time_left = wanted.span.left_at(now) else return
+  added = after.bookings.row(id) else return
+  one_more_row(before.bookings.entries(), after.bookings.entries(), (id, added))
+  reach_is_enough(
+    all_but(all_stints(before), none) + [wanted],
+    all_stints(after),
+    figures,
+    time_left,
+  )
+  saving_with_room(before, after, id, wanted, now)
+  prove every other_id: Text {
+    if before.bookings.row(other_id) is some(other) and fits_in(before, other, now) {
+      fits_in(after, other, now)
+    }
+  } by {
+    if before.bookings.row(other_id) is some(other)
+        and other.stint.span.left_at(now) is some(period) {
+      new_rows_are_enough(before.bookings.entries(), after.bookings.entries(), figures, now, period)
+    }
+  }
+
+  prove if has_no_double_booking(before) { has_no_double_booking(after) }
 }

@@ -31,7 +31,7 @@ proof fn counts_its_rows(rows: [(Text, Booking)], stint: Stint) {
   claim stints_in(rows).count_of(stint) == rows.filter(row => row.1.stint == stint).size
 }
 
-proof fn listed_once(rows: [(Text, Booking)], row: (Text, Booking)) {
+pub proof fn listed_once(rows: [(Text, Booking)], row: (Text, Booking)) {
   require rows.all_distinct(it => it.0)
   claim rows.count_of(row) == Int(rows.has(row))
 }

@@ -87,3 +87,19 @@ proof fn is_saved_once(db: State, stint: Stint) {
   require has_no_double_booking(db)
   claim all_stints(db).count_of(stint) == Int(all_stints(db).has(stint))
 }
+
+proof fn one_more_row(earlier: [(Text, Booking)], rows: [(Text, Booking)], added: (Text, Booking)) {
+  require earlier.all_distinct(row => row.0) and rows.all_distinct(row => row.0)
+  require rows.has(added) and not earlier.has(added)
+  require every row in earlier { rows.has(row) }
+  require every row in rows { row == added or earlier.has(row) }
+  claim is_permutation(stints_in(rows), stints_in(earlier) + [added.1.stint])
+
+  prove every row: (Text, Booking) { rows.count_of(row) == (earlier + [added]).count_of(row) } by {
+    book.listed_once(rows, row)
+    book.listed_once(earlier, row)
+  }
+
+  prove is_permutation(rows, earlier + [added])
+  prove is_permutation(stints_in(rows), stints_in(earlier + [added]))
+}
