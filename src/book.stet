@@ -75,17 +75,42 @@ pub fn unfinished(db: State, now: Minute) -> List<(Text, Booking)> {
   db.bookings.all_by(it => it.end).from(now + 1).to_list()
 }
 
-pub fn sittings_of(db: State, job_id: Str) -> List<Booking> {
-  db.bookings.all_with_key(it => it.job, job_id).values()
+// Gives a job's sittings, with their ids.
+pub fn sittings_of(db: State, job_id: Text) -> List<(Text, Booking)> {
+  claim result.all_distinct(row => row.0)
+  claim every (id, booking) in result {
+    db.bookings.row(id) == booking and booking.job_id == job_id
+  }
+
+  claim every id: Text {
+    if db.bookings.row(id) is some(booking) and booking.job_id == job_id {
+      result.has((id, booking))
+    }
+  }
+
+  db.bookings.all_with_key(it => it.job, job_id).to_list()
 }
 
 // Gives the minutes in all of a job's sittings, whether or not they've been worked.
-pub fn time_in_job(db: State, job_id: Str) -> Int {
-  sittings_of(db, job_id).sum(booking => booking.stint.span.length())
+pub fn time_in_job(db: State, job_id: Text) -> Int {
+  claim result == minutes_for(db.bookings.entries(), job_id)
+
+  found = sittings_of(db, job_id)
+  proof adds_up_alike(found, db.bookings.entries(), job_id)
+  found.sum(((_, booking)) => booking.stint.span.length())
+}
+
+// What the claims mean by a job's time.
+pub spec fn minutes_for(rows: [(Text, Booking)], job_id: Text) -> Int {
+  rows.sum(row => if row.1.job_id == job_id {
+    row.1.stint.span.end - row.1.stint.span.start
+  } else {
+    0
+  })
 }
 
 pub fn coming_in_job(db: State, job_id: Str, now: Minute) -> Int {
-  sittings_of(db, job_id).count(booking => booking.stint.span.stage(now) is :coming)
+  sittings_of(db, job_id).count(((_, booking)) => booking.stint.span.stage(now) is :coming)
 }
 
 pub fn stints_near(db: State, span: Span, compressor: Compressor) -> List<Stint> {

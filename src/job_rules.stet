@@ -16,14 +16,17 @@ pub fn guard(before: State, after: State, edit tx: Tx) {
     }
   })
 
-  tx.guard_rule("only its person plans a job, and only they or staff end it", by_the_right_people)
+  kept_people =
+    tx.keeps_rule("only its person plans a job, and only they or staff end it", by_the_right_people)
+  proved require kept_people
 
   stays_in_job = after.bookings.all_changes(before.bookings, (_, previous, saved) => {
     (some(held), some(kept)) = (previous, saved) else return true
     kept.job_id == held.job_id
   })
 
-  tx.guard_rule("a sitting stays in its job", stays_in_job)
+  kept_sittings = tx.keeps_rule("a sitting stays in its job", stays_in_job)
+  proved require kept_sittings
 
   is_needed = after.bookings.all_new_values(
     before.bookings,
@@ -37,5 +40,7 @@ pub fn guard(before: State, after: State, edit tx: Tx) {
     },
   )
 
-  tx.guard_rule("a sitting is only added to one's own open job, within its time", is_needed)
+  kept_time =
+    tx.keeps_rule("a sitting is only added to one's own open job, within its time", is_needed)
+  proved require kept_time
 }

@@ -37,6 +37,7 @@ export mutation book_new(
 
   id = tx.new_id()
   saved = state.Job { preparator_id: tx.user_id, specimen, needed, choices }
+  if book.time_in_job(db, id) != 0 { panic("no sitting can have a new id") }
   check_total(sittings, needed)
   db.jobs.insert(id, saved)
   add_sittings(edit db, edit tx, id, saved, sittings)
@@ -58,7 +59,7 @@ export mutation book_the_rest(
     == ((old db).jobs.row(id) is some(held)
       and held.preparator_id == user.id
       and not held.is_ended
-      and missing == held.needed - book.time_in_job(old db, id)
+      and missing == held.needed - time_for(old db, id)
       and sittings.size > 0
       and minutes_in(sittings) <= missing
       and may_book_all(old db, old tx.user_id, choices.tool_id, now, sittings))
@@ -98,6 +99,9 @@ fn add_sittings(edit db: State, edit tx: Tx, job_id: Text, saved: state.Job, sit
 
   claim if succeeds { only_adds_what_fits(old db, db, user_id, now) }
   claim if succeeds and is_sound(old db, now) { is_sound(db, now) }
+  claim if succeeds {
+    time_for(db, job_id) == time_for(old db, job_id) + minutes_in(sittings)
+  }
 
   for done, sitting in sittings {
     invariant every i in 0..done {
@@ -110,6 +114,7 @@ fn add_sittings(edit db: State, edit tx: Tx, job_id: Text, saved: state.Job, sit
     )
     invariant only_adds_sittings(old db, db, job_id, saved.specimen)
     invariant only_adds_what_fits(old db, db, user_id, now)
+    invariant time_for(db, job_id) == time_for(old db, job_id) + minutes_in(sittings[..done])
 
     proof follows_just_if_allowed(old db, db, user_id, tool_id, now, sittings[..done], sitting)
     Sitting { day, from, until } = sitting
@@ -138,6 +143,19 @@ export query sittings_at_stake(user: User, db: State, moment: Now, id: Text) -> 
 
 // `counted` is how many sittings the caller has agreed to cancel.
 export mutation end(user: User, edit db: State, edit tx: Tx, id: Text, counted: Int) {
+  // It cancels just its person's sittings for that job that haven't begun.
+  spec minute = wall_clock.minute_at(old tx.now)
+  claim if succeeds {
+    db.jobs.row(id) is some(ended) and ended.is_ended and every booking_id: Text {
+      held = (old db).bookings.row(booking_id)
+      is_lost = held is some(it)
+        and it.job_id == id
+        and it.stint.preparator_id == ended.preparator_id
+        and minute < it.stint.span.start
+      db.bookings.row(booking_id) == if is_lost { none } else { held }
+    }
+  }
+
   now = wall_clock.minute_at(tx.now)
   saved = access.job_to_end(db, user, id, now)
   if book.coming_in_job(db, id, now) > counted {
@@ -165,7 +183,7 @@ export query mine(user: User, db: State, moment: Now) -> List<Job> {
   now = wall_clock.minute_at(moment)
   access.own_open_jobs(db, user)
     .map(((id, saved)) => {
-      spans = book.sittings_of(db, id).map(booking => booking.stint.span)
+      spans = book.sittings_of(db, id).map(((_, booking)) => booking.stint.span)
       booked = spans.sum(span => span.left_at(now)?.length() else 0)
       worked = spans.sum(span => span.length()) - booked
       Job {

@@ -3,7 +3,7 @@
 import ../share/air { air_in_use, Stint }
 import ../share/compressor { Compressor }
 import ../share/limits { is_within_limits, shortening_keeps_limits }
-import ../share/minutes { Minute, Span }
+import ../share/minutes { last_mark, Minute, Span }
 import ../share/reach { reach_is_enough }
 import ../share/runs { is_unbroken, needs_only_its_own_stints }
 import ../share/terms { all_but, are_apart, has_room, leaves_the_past }
@@ -178,7 +178,8 @@ pub spec fn only_adds_what_fits(before: State, after: State, user_id: Str, now: 
       or (before.bookings.row(id) is none
         and after.bookings.row(id) is some(added)
         and added.stint.preparator_id == user_id
-        and leaves_the_past(added.stint, none, now)
+        and last_mark(now) <= added.stint.span.start
+        and now < added.stint.span.end
         and before.tools.row(added.stint.tool_id) is some(tool)
         and tool.is_in_service
         and tool.draw == added.stint.draw
@@ -206,6 +207,9 @@ pub proof fn adding_one_more(
     and has_room(all_but(all_stints(before), none), wanted, compressor, now)
   claim only_adds_what_fits(first, after, wanted.preparator_id, now)
   claim is_permutation(all_stints(after), all_stints(before) + [wanted])
+  claim if after.bookings.row(id) is some(saved) {
+    is_permutation(after.bookings.entries(), before.bookings.entries() + [(id, saved)])
+  }
 
   figures = before.compressor else return
   time_left = wanted.span.left_at(now) else return

@@ -42,3 +42,5 @@ proof fn follows_just_if_allowed(
     none,
   )
 }
+
+spec fn time_for(db: State, job_id: Text) -> Int { book.minutes_for(db.bookings.entries(), job_id) }

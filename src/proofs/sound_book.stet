@@ -94,6 +94,7 @@ proof fn one_more_row(earlier: [(Text, Booking)], rows: [(Text, Booking)], added
   require every row in earlier { rows.has(row) }
   require every row in rows { row == added or earlier.has(row) }
   claim is_permutation(stints_in(rows), stints_in(earlier) + [added.1.stint])
+  claim is_permutation(rows, earlier + [added])
 
   prove every row: (Text, Booking) { rows.count_of(row) == (earlier + [added]).count_of(row) } by {
     book.listed_once(rows, row)
