@@ -213,6 +213,7 @@ pub fn figures_for(db: State, tool_id: Str) -> (Compressor, Flow) {
 pub fn checked_booking(db: State, tx: Tx, plan: Plan, replacing: Stint? = none) -> Booking {
   claim succeeds == is_allowed(db, tx.user_id, wall_clock.minute_at(tx.now), plan, replacing)
   claim if succeeds { asked_for(db, tx.user_id, plan) == result.stint }
+  claim if succeeds { result.specimen == plan.specimen }
 
   (compressor, draw) = figures_for(db, plan.tool_id)
   span = plan.span() else fail calls.invalid(out_of_order)

@@ -1,8 +1,9 @@
 // The terms on which a job's sittings are allowed, for the claims to use. The proposal and the
 // booking are both held to them.
+import time { Date }
 import ../share/air { Stint }
 import ../share/compressor { Flow }
-import ../share/job { Sitting }
+import ../share/job { Choices, Sitting }
 import ../share/minutes { Minute, Span }
 import ../share/terms { may_book }
 import ./book { all_stints }
@@ -55,3 +56,13 @@ pub spec fn may_book_all(
 }
 
 pub spec fn minutes_in(sittings: [Sitting]) -> Int { sittings.sum(it => it.until - it.from) }
+
+// Whether a sitting starts after the present minute, and keeps to the days and times that were
+// chosen.
+pub spec fn is_as_chosen(sitting: Sitting, choices: Choices, first_day: Date, now: Minute) -> Bool {
+  now < sitting.day.day_number() * 1440 + sitting.from
+    and first_day.day_number() <= sitting.day.day_number()
+    and (any weekday in choices.weekdays { Int(weekday) + 1 == sitting.day.weekday() })
+    and choices.from <= sitting.from
+    and sitting.until <= choices.until
+}

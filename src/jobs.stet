@@ -127,6 +127,7 @@ fn add_sittings(edit db: State, edit tx: Tx, job_id: Text, saved: state.Job, sit
     spec previous = db
     spec stint = booking.stint
     db.bookings.insert(id, Booking { ..booking, job_id })
+    prove only_adds_sittings(previous, db, job_id, saved.specimen)
     proof adding_one_more(old db, previous, db, id, stint, now)
   }
 
