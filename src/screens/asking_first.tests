@@ -1,7 +1,8 @@
 // A cancelled booking can't be brought back, so the page has to ask first.
 import test_tabs { BrowserTab, css }
 import server/scenarios
-import ../fixtures { booked, busy_shop, make_booking, open_shop, set_hours }
+import ../../share/minutes { monday }
+import ../fixtures { book_job, booked, busy_shop, make_booking, open_shop, set_hours }
 import ../main { play }
 
 with scenarios, test_tabs
@@ -39,7 +40,8 @@ test "no button or menu item takes time from a booking without a second press" {
     shop = open_shop()
     set_hours(shop, "09:00", "09:30")
     make_booking(shop.owner, shop.pen, "09:00", "09:15")
-    make_booking(shop.owner, shop.needle, "09:15", "09:30")
+    make_booking(shop.owner, shop.needle, "09:15", "09:25")
+    _ = book_job(shop.owner, shop.needle, "0:05", monday)
     make_booking(shop.amina, shop.chisel, "09:15", "09:30")
     (tab, before) = (shop.owner.open_tab(each("/", "/mine", "/workshop", "/people")), booked(shop))
     buttons = buttons_on(tab)
