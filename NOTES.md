@@ -68,5 +68,6 @@ Limits:
   - a change to a booking that has begun, if its tool has another draw;
   - any change to the tools that leaves a booking that isn't over at odds with its own tool.
 - There's no allowance for each person, so one preparator could use up every run for 90 days. Staff can cancel those bookings.
+- A job is booked in one change, which the server stops after 10 seconds, saving nothing. The largest, 2,400 sittings of five minutes, takes 0.2 seconds in an empty book, and about 9 in one that has 720 bookings a day.
 - Past work is shown against the figures at the end of its day. If they're tightened at noon, the morning can read "80 L/min" beside "The supply is 30".
 - If a longer rest joins past work into a run of over a day, that run may be shown without its far end.
