@@ -23,7 +23,18 @@ type Answer = incomplete | waiting | nothing_missing | refused(CallError) | prop
 pub fn missing_from(job: Job) -> Int { job.needed - job.worked - job.booked }
 
 pub view JobDialog(sheet: Sheet, rest_of: read Job? = none, on.close) {
-  var draft = Draft<Request>.blank().preset((edit blank) => begin(edit blank, sheet, rest_of))
+  // These don't follow the job or the clock, or the sittings would change with them.
+  var first_choices = rest_of?.choices else usual_choices(sheet)
+  var start_day = day_to_start(sheet)
+  var draft = Draft<Request>.blank().preset((edit blank) => {
+    blank.choices.set(@first_choices)
+    blank.first_day.set(@start_day)
+    if rest_of is some(job) {
+      blank.specimen.set(job.specimen)
+      blank.needed.set(job.needed)
+    }
+  })
+
   var answer = Answer.incomplete
   var has_changed = false
   var retries = 0
@@ -93,7 +104,7 @@ pub view JobDialog(sheet: Sheet, rest_of: read Job? = none, on.close) {
       <h2>{@title}</h2>
       <div class="stack">
         if rest_of is some(job) {
-          <p class="missing">
+          <p>
             <strong>{job.specimen}</strong>" is {length_text(max(0, missing_from(job)))} short."
           </p>
         } else {
@@ -129,23 +140,19 @@ pub view JobDialog(sheet: Sheet, rest_of: read Job? = none, on.close) {
   </Dialog>
 }
 
-fn begin(edit draft: Draft<Request>, sheet: Sheet, rest_of: read Job?) {
+fn day_to_start(sheet: Sheet) -> Date {
   today = day_of(sheet.now)
-  if rest_of is some(job) {
-    Job { specimen, needed, choices, .. } = job
-    draft.set(Request { specimen, needed, first_day: today, choices })
-    return
-  }
+  if 0 <= time.days_between(today, sheet.day) <= days_ahead { sheet.day } else { today }
+}
 
-  is_in_reach = 0 <= time.days_between(today, sheet.day) <= days_ahead
-  draft.first_day.set(if is_in_reach { sheet.day } else { today })
-  draft.choices.set(Choices {
+fn usual_choices(sheet: Sheet) -> Choices {
+  Choices {
     tool_id: (usable_tools(sheet).first() else sheet.tools[0]).id,
     weekdays: Weekday.all.filter(it => it is not :sunday),
     from: sheet.hours.opens,
     until: sheet.hours.closes,
     shortest: 30,
-  })
+  }
 }
 
 view ChoiceFields(edit draft: Draft<Request>, sheet: Sheet) {

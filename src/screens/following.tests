@@ -2,10 +2,13 @@
 import test_tabs { BrowserTab, css }
 import time { Date }
 import server/scenarios { becomes_true, wait }
-import ../../share/job { book_has_changed }
+import ../../share/job { book_has_changed, Sitting }
 import ../../share/minutes { monday, tuesday }
 import ../bookings
-import ../fixtures { book_job, booked, entries_for, make_booking, open_shop, seen, Shop }
+import ../fixtures {
+  book_job, booked, entries_for, make_booking, open_shop, seen, Shop, usual_choices,
+}
+import ../jobs
 import ../main { play }
 import ../notices
 import ../people { invited }
@@ -141,5 +144,21 @@ test "its person ends a job from My bookings, and can call that off" {
     }
 
     expect shop.amina.send(Server.notices.mine()).is_empty()
+  })
+}
+
+test "a form for the rest keeps what it shows when another tab books a part with other choices" {
+  play(() => {
+    shop = open_shop()
+    id = book_job(shop.amina, shop.pen, "3:00", tuesday)
+    shop.owner.send(Server.bookings.cancel(seen(entries_for(shop.amina, tuesday)[0])))
+    tab = shop.amina.open_tab("/mine")
+    tab.click("Book the rest of Walliserops")
+    part = Sitting { day: tuesday, from: 16 * 60, until: 17 * 60 }
+    shop.amina.send(Server.jobs.book_the_rest(id, 120, usual_choices(shop.needle), [part]))
+    wait(5s)
+    expect tab.value("Tool") == shop.pen and sittings(tab)[1] == "09:05–11:05"
+    tab.click("Book it")
+    expect tab.is_visible(book_has_changed) and sittings(tab)[1] == "09:05–10:05"
   })
 }
