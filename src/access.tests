@@ -27,6 +27,10 @@ test "each route keeps users apart" with scenarios {
     :shared_input("/_calls/bookings/*", "tool_id"),
     :shared_input("/_calls/jobs/*", "tool_id"),
     :shared_input("/_calls/proposals/propose", "tool_id"),
+
+    // Any text can be a password. If the test tried a tool's id, it would lose the one that it
+    // knows.
+    :shared_input("/_calls/account/change_password", "new_password"),
   ])
 }
 
