@@ -1,9 +1,7 @@
 # Notes
 
 ## Open questions
-1. May a job's last, short sitting come before the others? The ticket takes "the earliest mark" each time, so it may: 20 minutes that are left over go in a gap that was too small for the shortest sitting.
-2. May a sitting that's under way be made longer once its job has ended? It may, as any booking can. "Nothing more can be booked" is taken to mean new sittings.
-3. Which notices are the "three earliest"? Those whose bookings start first, since a notice doesn't record when it came.
+1. May a sitting that's under way be switched to another tool once its job has ended? It may not. Its second part would be a new sitting, which could be moved to any day, and rule 17 allows none. The ticket doesn't name that rule, so the rule is kept: there's no button, and she can still finish early and book the other tool.
 
 ## Rules that always hold
 The air and the compressor:
@@ -31,13 +29,18 @@ Jobs:
 16. Every proposal can be booked whole in the book that it was made from.
 17. Only a job's own person books for it, and not once it has ended. They, a foreman or an owner can end it.
 
+Switching tools:
+
+18. A switch is saved whole or not at all. Nobody loses the old tool without getting the new one.
+19. A switch never changes when its person starts or stops, or the total time of their job.
+
 ## Other rules
 - People join only by invitation. An open one's sender is whoever last sent it, or last changed the invited person's role.
 - Disabling someone withdraws all of their open invitations. Demoting them withdraws those that their new role couldn't send: a foreman keeps those for preparators, and a preparator keeps none. Enabling or promoting them brings none back, and people who have accepted stay as they are.
 - People's names are compared as tools' are. Someone who is only invited, or is disabled, still holds theirs. Anyone may respell their own, and an invitation may be sent again under its own name.
 - Air is in whole litres a minute. The longest run is from 5 minutes to a day, and the rest from 1 minute to a day.
 - Bookings start and end on five-minute marks, within one day's opening hours, up to 90 days ahead. One may start at the mark that has just gone by.
-- A booking that has begun can't be cancelled or moved. It can be made longer or shorter, or finished at the next mark.
+- A booking that has begun can't be cancelled or moved. It can be made longer or shorter, or finished or switched to another tool at the next mark.
 - An opening can be booked whole, but taking one may close another. Openings begin at the next mark.
 - New opening hours leave existing bookings alone. They're 08:00 to 18:00 until the owner changes them.
 - Tighter figures are refused while a booking relies on the old ones, and the refusal names one that's in the way. What's already over is never judged again.
@@ -49,22 +52,29 @@ Jobs:
 - It also asks before disabling or demoting someone withdraws an invitation, and names the people invited. One that's sent while the question is open goes too, so that nobody can hold off their own removal by sending more.
 - The form says when a single booking, new or moved, would begin at once and so couldn't be cancelled.
 - The timeline shows a word whole or not at all. A booking's details show on hover or focus.
-- Only the three earliest notices show until the rest are asked for. "Dismiss all" dismisses just those that the page had counted, so one that has come or been rewritten since stays.
+- Only the three notices whose bookings start first show until the rest are asked for. "Dismiss all" dismisses just those that the page had counted, so one that has come or been rewritten since stays.
+
+Switching tools:
+- Only its own person switches a booking, while it's under way and doesn't end at the next mark. It then ends at the next mark after the switch is saved, and a second booking has the rest of its time, with the new tool and the same specimen and job. Nobody gets a notice.
+- The new tool has to be another one that's in service, and has to be free and have air for all of that time. Otherwise the switch is refused, with the reason that a new booking would get.
+- A switch books no more time. So it's allowed outside new opening hours, and in a job that's over its time.
+- If the booking's tool or times have changed since the page showed them, that's the reason given, even if it's also about to end.
+- The second booking is an ordinary one. Until it begins it's cancelled like any other, as when its job is ended or its tool is taken out of service, and the first doesn't get its time back.
 
 Jobs:
 - A job has a specimen, and needs from 5 minutes to 200 hours. Its choices are a tool, a first day from today to 90 days ahead, weekdays, a daily From and Until, and the shortest sitting worth starting. They begin as the day that's open in the book, Monday to Saturday, the opening hours and 30 minutes. Times go in five-minute steps.
-- A proposal takes the earliest mark after the present minute at which the person could book the shortest sitting, or all that's still needed if that's less. It makes that as long as fits, up to what's still needed, and repeats with it counted as booked. If only a part of the job fits in the 90 days, that part can be booked.
+- A proposal takes the earliest mark after the present minute at which the person could book the shortest sitting, or all that's still needed if that's less. It makes that as long as fits, up to what's still needed, and repeats with it counted as booked. So a last, short sitting may come before the others. If only a part of the job fits in the 90 days, that part can be booked.
 - The sittings that are shown stay as they are until a choice is changed or "Book it" is refused. It's refused, with a fresh proposal, only if one of them can no longer be booked, or the job's missing time has changed. So one whose mark has just gone by is still booked, and begins at once.
 - Nothing is rebooked by itself. A job whose sittings total less than it needs is short, and "Book the rest" plans the missing time with its last choices, from today. One that's lengthened by hand can be over.
 - A sitting that's under way counts as worked up to the present minute, and as booked from there.
 - A job is in its person's list until it's ended, or it's not short and all its sittings are over.
-- Ending a job cancels its sittings that haven't begun, after a question that gives their number. It's refused if there are more by the time that's answered. Staff can end another's job only while it has a coming sitting, so its person always gets a notice.
+- Ending a job cancels its sittings that haven't begun, after a question that gives their number. It's refused if there are more by the time that's answered. Staff can end another's job only while it has a coming sitting, so its person always gets a notice. A sitting that's under way can still be made longer afterward.
 
 Limits:
 - The app is in English only.
 - The book keeps the workshop's wall clock (Africa/Casablanca), whatever a device says, by the zone data that it was built with. When Morocco changes its clocks, bookings keep their wall times, and a run across that night is miscounted by an hour.
 - The book follows a server's clock that's set back by over a minute. Work that was over then counts as coming again and can be cancelled, so rules 1, 3, 5 and 6 can be broken until that time has passed. Meanwhile these are refused, with a message to check the server's clock:
-  - a Finish that would shorten a booking, if its tool has another draw or is out of service, or the time that it keeps doesn't fit the figures;
+  - a Finish or a switch that would shorten a booking, if its tool has another draw or is out of service, or the time that it keeps doesn't fit the figures;
   - a change to a booking that has begun, if its tool has another draw;
   - any change to the tools that leaves a booking that isn't over at odds with its own tool.
 - There's no allowance for each person, so one preparator could use up every run for 90 days. Staff can cancel those bookings.
