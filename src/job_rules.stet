@@ -33,10 +33,13 @@ pub fn guard(before: State, after: State, edit tx: Tx) {
     booking => booking.job_id,
     job_id => {
       id = job_id else return true
-      after.jobs.get(id) is some(job)
-        and job.preparator_id == tx.user_id
+      job = after.jobs.get(id) else return false
+      total = book.time_in_job(after, id)
+
+      // A job that was lengthened past its time can still have a sitting split, by a switch.
+      job.preparator_id == tx.user_id
         and not job.is_ended
-        and book.time_in_job(after, id) <= job.needed
+        and (total <= job.needed or total == book.time_in_job(before, id))
     },
   )
 

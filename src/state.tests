@@ -289,3 +289,16 @@ test "a sitting is only added to one's own open job, within its time" {
   expect verdict_on_saving("new", unwanted)
     == "a sitting is only added to one's own open job, within its time"
 }
+
+test "a job that's over its time only gets a sitting if its total stays the same" {
+  rule = "a sitting is only added to one's own open job, within its time"
+  (until, expected) = each(("17:30", none), ("17:35", some(rule)))
+  var before = sample()
+  before.bookings.put("sitting", sitting("16:00", "17:30"))
+  var after = copy before
+  after.bookings.put("sitting", sitting("16:00", "17:00"))
+  after.bookings.put("new", sitting("17:00", until))
+  var tx = saved_state.fake_tx("ann", monday.start_of_day() + 10h, Role.preparator.rank())
+  saved_state.run_rules(before, after, edit tx)
+  expect tx.broken_rule?.text() == expected
+}
