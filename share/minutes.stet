@@ -55,6 +55,9 @@ pub fn day_of(minute: Minute) -> Date { Date.from_day_number(minute.floor_div(da
 // Gives the latest mark that isn't after `minute`.
 pub fn last_mark(minute: Minute) -> Minute { minute - minute.floor_mod(mark) }
 
+// Gives the earliest mark that's after `minute`.
+pub fn next_mark(minute: Minute) -> Minute { last_mark(minute) + mark }
+
 const weekdays: [Str] = [
   "Monday", "Tuesday", "Wednesday", "Thursday", "Friday", "Saturday", "Sunday",
 ]

@@ -32,3 +32,7 @@ test "a day has its first and last minutes" (day: Date) {
 test "the last mark is the one that has just gone by" {
   expect last_mark(at(each("09:00", "09:04"))) == at("09:00")
 }
+
+test "the next mark is still to come, even in a mark's own minute" {
+  expect next_mark(at(each("09:00", "09:04"))) == at("09:05")
+}

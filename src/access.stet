@@ -2,7 +2,7 @@
 import calls
 import server/backend { User }
 import server/private_rows { Private }
-import ../share/minutes { Minute, Span, Stage }
+import ../share/minutes { Minute, next_mark, Span, Stage }
 import ./book
 import ./roles { Role }
 import ./state { Booking, Job, Notice, State, Tool }
@@ -28,16 +28,18 @@ pub fn own_bookings(db: State, user: User, since: Minute) -> List<(Text, Booking
   db.bookings.all_by(it => it.preparator).under(user.id).from((user.id, since)).to_list()
 }
 
-pub type BookingAction = change | cancel | finish
+pub type BookingAction = change | cancel | finish | switch_tool
 
 // Gives the reason for a refusal. The first row that matches wins.
 table booking_refusal(action: BookingAction, is_own: Bool, by_staff: Bool, stage: Stage) -> Str? {
-  :change | false | _     | _          => "Only the person who made a booking can change it."
-  _       | false | false | _          => "That isn't your booking."
-  _       | _     | _     | :over      => "That booking is over, so it stays in the book."
-  :cancel | _     | _     | :under_way => "That booking has begun. Finish it early instead."
-  :finish | _     | _     | :coming    => "That booking hasn't begun. Cancel it instead."
-  _       | _     | _     | _          => none
+  :change      | false | _     | _          => "Only the person who made a booking can change it."
+  :switch_tool | false | _     | _          => "Only the person who made a booking can switch its tool."
+  _            | false | false | _          => "That isn't your booking."
+  _            | _     | _     | :over      => "That booking is over, so it stays in the book."
+  :cancel      | _     | _     | :under_way => "That booking has begun. Finish it early instead."
+  :finish      | _     | _     | :coming    => "That booking hasn't begun. Cancel it instead."
+  :switch_tool | _     | _     | :coming    => "That booking hasn't begun. Change it instead."
+  _            | _     | _     | _          => none
 }
 
 fn refusal_for(user: User, saved: Booking, action: BookingAction, now: Minute) -> Str? {
@@ -49,9 +51,23 @@ fn refusal_for(user: User, saved: Booking, action: BookingAction, now: Minute) -
   )
 }
 
+// A switch has to pass this too. What it adds to a job is a new sitting, so the job has to be open.
+pub fn switch_refusal(db: State, user: User, saved: Booking, now: Minute) -> Str? {
+  if saved.stint.span.end <= next_mark(now) { return "This booking is about to end." }
+  job_id = try saved.job_id
+  if db.jobs.get(job_id) is some(job) and job.preparator_id == user.id and not job.is_ended {
+    return none
+  }
+
+  "This sitting's job has been ended. Finish early, and book the other tool."
+}
+
 // The page offers just these, so it agrees with the server.
-pub fn actions_on(user: User, saved: Booking, now: Minute) -> List<BookingAction> {
-  BookingAction.all.filter(action => refusal_for(user, saved, action, now) is none)
+pub fn actions_on(db: State, user: User, saved: Booking, now: Minute) -> List<BookingAction> {
+  BookingAction.all.filter(action => {
+    refusal_for(user, saved, action, now) is none
+      and (action is not :switch_tool or switch_refusal(db, user, saved, now) is none)
+  })
 }
 
 // Gives the booking if `user` may do `action` to it. Otherwise the page shows why they may not.

@@ -102,7 +102,9 @@ fn set_up_users(name: Str) -> Customer {
 // Gives the test a working example of each call about a booking, and leaves the user with a notice.
 fn use_the_book(user: TestClient, owner: TestClient, tool: Str) {
   book_and_shorten(user, tool, "16:00", "17:00", "16:30")
-  user.send(Server.bookings.finish(reserve_slot(user, tool, "09:00", "09:30")))
+  begun = reserve_slot(user, tool, "09:00", "09:30")
+  switch_and_undo(user, begun, add_tool(owner, "Spare {tool}", 20))
+  user.send(Server.bookings.finish(begun))
   user.send(Server.bookings.cancel(reserve_slot(user, tool, "12:00", "13:00")))
   owner.send(Server.bookings.cancel(reserve_slot(user, tool, "12:00", "13:00")))
 }
@@ -114,6 +116,16 @@ fn use_a_job(user: TestClient, tool: Str) {
   one_sitting = Server.proposals.propose(5, tuesday, choices)
   id = user.send(Server.jobs.book_new("Drotops", 60, choices, user.send(one_sitting)))
   user.send(Server.jobs.book_the_rest(id, 55, choices, user.send(one_sitting)))
+}
+
+// `begun` is from 09:00 to 09:30.
+fn switch_and_undo(user: TestClient, begun: Seen<bookings.Slot>, other_tool: Str) {
+  id = user.send(Server.bookings.switch_tool(begun, other_tool))
+  rest = bookings.Slot { id, tool_id: other_tool, span: between("09:05", "09:30") }
+  user.send(Server.bookings.cancel(Seen.of(rest)))
+  tool = begun.value.tool_id
+  longer = Edit.of(planned(tool, "09:00", "09:05"), planned(tool, "09:00", "09:30"))
+  _ = user.send(Server.bookings.change(begun.value.id, longer))
 }
 
 fn book_and_shorten(user: TestClient, tool: Str, from: Str, until: Str, sooner: Str) {

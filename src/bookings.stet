@@ -5,7 +5,7 @@ import server/backend { Tx, User }
 import server/private_rows { Private }
 import ../share/air { Stint }
 import ../share/compressor { Compressor, Flow }
-import ../share/minutes { last_mark, mark, Minute, Span }
+import ../share/minutes { Minute, next_mark, Span }
 import ../share/plan { out_of_order, Plan }
 import ../share/schedule { Schedule }
 import ../share/terms { may_book, nearby_stints_decide }
@@ -96,8 +96,8 @@ export mutation change(
   plan
 }
 
-// A booking as someone saw it when they chose to end it. If it has moved since, they're asked
-// again.
+// A booking as someone saw it when they chose to end or switch it. If it has moved since, they're
+// asked again.
 pub data Slot { id: Text, tool_id: Text, span: Span }
 
 fn Slot.new(id: Str, saved: Booking) -> Slot {
@@ -178,10 +178,9 @@ export mutation finish(user: User, edit db: State, edit tx: Tx, seen: Seen<Slot>
   (id, now) = (seen.value.id, wall_clock.minute_at(tx.now))
   saved = access.booking(db, user, id, :finish, now)
   seen.check_unchanged(Slot(id, saved))
-  next_mark = last_mark(now) + mark
-  if saved.stint.span.end <= next_mark { return }
+  if saved.stint.span.end <= next_mark(now) { return }
   var shortened = saved
-  shortened.stint.span.end = next_mark
+  shortened.stint.span.end = next_mark(now)
   spec kept = shortened.stint
   db.bookings.put(id, shortened)
   proof {
@@ -191,13 +190,44 @@ export mutation finish(user: User, edit db: State, edit tx: Tx, seen: Seen<Slot>
     }
   }
 
-  // If the clock has been set back, this may be work that was over when its tool or the figures
-  // changed.
-  if not booking_rules.agrees(db, shortened) or not booking_rules.fits(db, shortened, now) {
-    fail calls.invalid("This booking can't be finished. Ask the owner to check the server's clock.")
-  }
-
+  check_clock(db, shortened, now, "finished")
   notices.send(edit db, tx, id, saved, :cut_short)
+}
+
+// Ends a booking at the next mark, and books the rest of its time with another tool. Gives the new
+// booking's id.
+export mutation switch_tool(
+  user: User,
+  edit db: State,
+  edit tx: Tx,
+  seen: Seen<Slot>,
+  tool_id: Text,
+) -> Text {
+  (id, now) = (seen.value.id, wall_clock.minute_at(tx.now))
+  saved = access.booking(db, user, id, :switch_tool, now)
+  seen.check_unchanged(Slot(id, saved))
+  if access.switch_refusal(db, user, saved, now) is some(reason) { fail calls.forbidden(reason) }
+  if tool_id == saved.stint.tool_id { fail calls.invalid("Choose another tool.") }
+  var shortened = saved
+  shortened.stint.span.end = next_mark(now)
+  db.bookings.put(id, shortened)
+
+  // The rest is judged as a change of tool, since she holds that time even if the hours have
+  // changed.
+  rest = Stint { ..saved.stint, span: Span { start: next_mark(now), end: saved.stint.span.end } }
+  booking = checked_booking(db, tx, Plan(tool_id, rest.span, saved.specimen), replacing: rest)
+  new_id = tx.new_id()
+  db.bookings.insert(new_id, Booking { ..booking, job_id: saved.job_id })
+  check_clock(db, shortened, now, "switched")
+  new_id
+}
+
+// If the clock has been set back, `shortened` may be work that was over when its tool or the
+// figures changed.
+fn check_clock(db: State, shortened: Booking, now: Minute, done: Str) {
+  if not booking_rules.agrees(db, shortened) or not booking_rules.fits(db, shortened, now) {
+    fail calls.invalid("This booking can't be {done}. Ask the owner to check the server's clock.")
+  }
 }
 
 // Gives the compressor and this tool's draw, or fails if the tool can't be booked at all.

@@ -163,7 +163,7 @@ test "each person is offered, and allowed, just what they may do to a booking at
     allowed: List<access.BookingAction> = match (hours_later, who) {
       (0, 0) => [:change, :cancel]
       (0, 1) => [:cancel]
-      (1, 0) => [:change, :finish]
+      (1, 0) => [:change, :finish, :switch_tool]
       (1, 1) => [:finish]
       else => []
     }
@@ -174,6 +174,7 @@ test "each person is offered, and allowed, just what they may do to a booking at
       :change => person.post_call(Server.bookings.change(entry.id, longer))
       :cancel => person.post_call(Server.bookings.cancel(seen(entry)))
       :finish => person.post_call(Server.bookings.finish(seen(entry)))
+      :switch_tool => person.post_call(Server.bookings.switch_tool(seen(entry), shop.needle))
     }
 
     expect entry.actions == allowed

@@ -6,7 +6,9 @@ import server/scenarios { move_clock, wait }
 import ../share/compressor { Compressor }
 import ../share/limits { usual }
 import ./bookings
-import ./fixtures { booked, entries_for, make_booking, open_shop, planned, seen, set_figures, Shop }
+import ./fixtures {
+  booked, entries_for, make_booking, open_shop, planned, seen, set_figures, Shop, switching,
+}
 import ./main { play }
 import ./tools { set_draw, ToolDetails }
 
@@ -96,5 +98,21 @@ test "the tools can't be changed until a booking that counts an old draw is over
     expect call.send().contains("The tools can't be changed just now. Check the server's clock.")
     wait(55m)
     expect call.send().status() == 200
+  })
+}
+
+test "a booking that's at odds with its tool or the supply can't be switched, and stays whole" {
+  play(() => {
+    shop = shop_after_work()
+    match each(0..3) {
+      0 => set_draw(shop.owner, shop.pen, 40)
+      1 => shop.owner.send(Server.tools.set_in_service(shop.pen, false))
+      else => set_figures(shop, Compressor { ..usual, supply: 29 })
+    }
+
+    move_clock(-1h)
+    expect shop.amina.send(switching(shop.amina, shop.needle)) fails e
+      and e.message == "This booking can't be switched. Ask the owner to check the server's clock."
+    expect booked(shop) == ["amina Pen 09:00–10:00"]
   })
 }

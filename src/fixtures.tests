@@ -93,6 +93,11 @@ pub fn seen(entry: Entry) -> Seen<bookings.Slot> {
   Seen.of(bookings.Slot { id: entry.id, tool_id: entry.stint.tool_id, span: entry.stint.span })
 }
 
+// Gives the call that switches the booking which a person has under way, as they see it now.
+pub fn switching(person: TestClient, tool_id: Str) -> ExportCall<Text> {
+  Server.bookings.switch_tool(seen(person.send(Server.sheets.mine()).coming[0]), tool_id)
+}
+
 // A job's choices as its form first has them.
 pub fn usual_choices(tool_id: Str) -> Choices {
   Choices { tool_id, weekdays: Weekday.all[..6], from: 8 * 60, until: 18 * 60, shortest: 30 }

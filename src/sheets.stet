@@ -168,7 +168,7 @@ fn entries(db: State, user: User, now: Minute, bookings: [(Text, Booking)]) -> L
     preparator: account.name_of(db, booking.stint.preparator_id),
     tool: tools.name_of(db, booking.stint.tool_id),
     specimen: booking.specimen,
-    actions: access.actions_on(user, booking, now),
+    actions: access.actions_on(db, user, booking, now),
     job_to_end: access.job_to_end_from(user, booking, now),
   })
 
