@@ -87,7 +87,7 @@ fieldset[name=code] { display: contents }
 .entry { flex-wrap: wrap; align-items: center }
 .entry > div { flex: 1 1 15rem }
 .entry p { margin: 0 }
-.entry-actions { margin-inline-start: auto }
+.entry-actions { flex-wrap: wrap; justify-content: end; max-width: 100%; margin-inline-start: auto }
 .entry-actions:not(:has(*)) { display: none }
 .openings li { align-items: center; gap: 0.6rem }
 .entry small, .openings small { white-space: normal }

@@ -15,6 +15,7 @@ import ./notice_board { NoticeBoard }
 import ./openings { Opening }
 import ./room_finder { RoomFinder }
 import ./run_list { RunList }
+import ./switch_dialog { SwitchDialog }
 import ./timeline { Timeline }
 import ./trilobite { Trilobite }
 import ./week_strip { WeekStrip }
@@ -36,6 +37,7 @@ view BookScreen(day: Date? = none) at "/" in Shell {
 view DaySheet(sheet: Sheet) {
   var suggested: Plan? = none
   var changing_id: Text? = none
+  var switching_id: Text? = none
   var is_planning_job = false
   live found = openings_of(sheet)
 
@@ -67,7 +69,7 @@ view DaySheet(sheet: Sheet) {
   <div class="columns">
     <section class="wide">
       <h2>"Runs and bookings"</h2>
-      <RunList sheet={sheet} on.change={@changing_id = value}/>
+      <RunList sheet={sheet} on.change={@changing_id = value} on.switch={@switching_id = value}/>
     </section>
     <section>
       <h2>"Room to work"</h2>
@@ -76,6 +78,15 @@ view DaySheet(sheet: Sheet) {
   </div>
   if sheet.entries.first_where(it => it.id == @changing_id) is some(entry) {
     <ChangeBookingDialog sheet={sheet} entry={entry} on.close={@changing_id = none}/>
+  }
+  if sheet.entries.first_where(it => it.id == @switching_id) is some(entry) {
+    <SwitchDialog
+      key={entry.id}
+      entry={entry}
+      tools={sheet.tools}
+      now={sheet.now}
+      on.close={@switching_id = none}
+    />
   }
   if @suggested is some(plan) {
     <NewBookingDialog sheet={sheet} suggested={plan} on.close={@suggested = none}/>

@@ -14,6 +14,7 @@ pub view EntryActions(
   now: Minute,
   offers_ending_job: Bool = false,
   on.change: Text,
+  on.switch: Text,
 ) {
   live span = entry.stint.span
   live decision =
@@ -49,6 +50,11 @@ pub view EntryActions(
     if entry.actions.has(:change) {
       <button class="small" aria-label="Change {@name}" on.click={on.change(entry.id)}>
         "Change"
+      </button>
+    }
+    if entry.actions.has(:switch_tool) {
+      <button class="small" aria-label="Switch tool from {@name}" on.click={on.switch(entry.id)}>
+        "Switch tool"
       </button>
     }
     if entry.actions.has(:finish) {

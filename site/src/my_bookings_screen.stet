@@ -5,16 +5,19 @@ import extra/data_table { DataTable }
 import ../../share/minutes { day_of, day_text, length_text, Minute }
 import ../../src/jobs
 import ../../src/sheets { Entry }
+import ../../src/tools
 import ./booking_dialog { ChangeBookingDialog }
 import ./entry_actions { EntryActions }
 import ./job_list { JobList }
 import ./layout { Shell }
 import ./notice_board { NoticeBoard }
+import ./switch_dialog { SwitchDialog }
 
 view MyBookingsScreen() at "/mine" in Shell {
   live mine = await Server.sheets.mine()
   live listed_jobs = await Server.jobs.mine()
   var changing_id: Text? = none
+  var switching_id: Text? = none
 
   <title>"My bookings"</title>
   <main class="flow">
@@ -30,7 +33,12 @@ view MyBookingsScreen() at "/mine" in Shell {
       }
       <ul class="list" tabindex="-1">
         for entry in @mine.coming {
-          <ComingRow entry={entry} now={@mine.now} on.change={@changing_id = value}/>
+          <ComingRow
+            entry={entry}
+            now={@mine.now}
+            on.change={@changing_id = value}
+            on.switch={@switching_id = value}
+          />
         }
       </ul>
     </section>
@@ -38,10 +46,13 @@ view MyBookingsScreen() at "/mine" in Shell {
     if @mine.coming.first_where(it => it.id == @changing_id) is some(entry) {
       <Changer entry={entry} on.close={@changing_id = none}/>
     }
+    if @mine.coming.first_where(it => it.id == @switching_id) is some(entry) {
+      <Switcher key={entry.id} entry={entry} now={@mine.now} on.close={@switching_id = none}/>
+    }
   </main>
 }
 
-view ComingRow(entry: Entry, now: Minute, on.change: Text) {
+view ComingRow(entry: Entry, now: Minute, on.change: Text, on.switch: Text) {
   live day = day_of(entry.stint.span.start)
 
   <li class="entry">
@@ -52,7 +63,13 @@ view ComingRow(entry: Entry, now: Minute, on.change: Text) {
         if not entry.specimen.is_blank() { " · {entry.specimen}" }
       </small>
     </div>
-    <EntryActions entry={entry} day={day_of(now)} now={now} on.change={on.change(value)}/>
+    <EntryActions
+      entry={entry}
+      day={day_of(now)}
+      now={now}
+      on.change={on.change(value)}
+      on.switch={on.switch(value)}
+    />
   </li>
 }
 
@@ -63,6 +80,15 @@ view Changer(entry: Entry, on.close) {
 
   if @fetched is some(some(sheet)) {
     <ChangeBookingDialog sheet={sheet} entry={entry} on.close={await on.close()}/>
+  }
+}
+
+// The dialog needs the tools.
+view Switcher(entry: Entry, now: Minute, on.close) {
+  live fetched = Server.tools.list()
+
+  if @fetched is some(listed) {
+    <SwitchDialog entry={entry} tools={listed} now={now} on.close={await on.close()}/>
   }
 }
 

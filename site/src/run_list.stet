@@ -7,16 +7,16 @@ import ../../src/sheets { Entry, Sheet }
 import ./day { runs_of, stints_of }
 import ./entry_actions { EntryActions }
 
-pub view RunList(sheet: Sheet, on.change: Text) {
+pub view RunList(sheet: Sheet, on.change: Text, on.switch: Text) {
   live day_runs = runs_of(sheet)
 
   if @day_runs.is_empty() { <p class="empty">"Nobody has booked on this day."</p> }
   for run in @day_runs key run.start {
-    <RunCard sheet={sheet} run={run} on.change={on.change(value)}/>
+    <RunCard sheet={sheet} run={run} on.change={on.change(value)} on.switch={on.switch(value)}/>
   }
 }
 
-view RunCard(sheet: Sheet, run: Span, on.change: Text) {
+view RunCard(sheet: Sheet, run: Span, on.change: Text, on.switch: Text) {
   live compressor = sheet.compressor
   live highest = peak(stints_of(sheet), run)
 
@@ -37,6 +37,7 @@ view RunCard(sheet: Sheet, run: Span, on.change: Text) {
             now={sheet.now}
             offers_ending_job={true}
             on.change={on.change(value)}
+            on.switch={on.switch(value)}
           />
         </EntryRow>
       }
