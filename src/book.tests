@@ -11,7 +11,7 @@ import ../share/plan { Plan }
 import ../share/schedule { Hours, Schedule }
 import ./account { signed_in }
 import ./bookings { Slot }
-import ./fixtures { open_shop }
+import ./fixtures { open_shop, seen }
 import ./jobs
 import ./main { play }
 import ./notices
@@ -158,8 +158,8 @@ fn Game.note(edit self, case: Str, has_come_up: Bool) {
   if has_come_up { @met.add(case) }
 }
 
-fn Game.reserve(edit self) {
-  (person, tool, start) = (@any_person(), @any_tool(), @any_start())
+fn Game.reserve(edit self, from: Int? = none) {
+  (person, tool, start) = (@any_person(), @any_tool(), from else @any_start())
   var wanted = @any_work(person, tool, start)
   @compare_forecast(wanted, none, @model.reserve(wanted))
   reply = person.client.post_call(Server.bookings.reserve(plan_of(wanted)))
@@ -445,6 +445,10 @@ fn Game.client_of(self, id: Str) -> TestClient {
 
 fn Game.end_a_job(edit self) {
   (held, person) = @any_booking() else return
+  @end_job_from(held, person)
+}
+
+fn Game.end_job_from(edit self, held: Work, person: Person) {
   ending = copy (@model.jobs.first_where(it => it.id == held.job) else return)
   coming = @model.booked.count(it => it.job == ending.id and it.start > @model.now)
   expected = @model.end_job(person.id, ending)
@@ -498,6 +502,58 @@ test "jobs are proposed, booked, followed and ended just as a slow model does it
       "a proposal that's out of date",
       "the rest of a job",
       "a job that's ended",
+    ] {
+      expect game.met.has(case)
+    }
+  })
+}
+
+fn Game.switch_tool(edit self) {
+  (held, person) = @any_booking() else return
+  if held.start <= @model.now and @dice.below(8) == 0 { @end_job_from(held, person) }
+  (tool, is_offered) = (@any_tool(), @model.may_switch(person.id, held))
+  shown = sheet_at(person.client, held.start).entries.first_where(it => it.id == held.id) else never
+  expect shown.actions.has(:switch_tool) == is_offered
+  reply = person.client.post_call(Server.bookings.switch_tool(seen(shown), tool))
+  id = if reply.status() == 200 { reply.text_at("") } else { "" }
+  expected = @model.switch_tool(person.id, held, tool, id)
+  if expected is some(next) { expect next.runs() == @model.runs() }
+  @note("a sitting that's switched", expected is not none and held.job is not none)
+  @note("a booking that's about to end", reply.contains("about to end"))
+  @note("a job that has ended", reply.contains("job has been ended"))
+  @note("a tool that's taken", reply.contains("Someone else has that tool"))
+  @note("too little air", reply.contains("enough air"))
+  @compare(reply.status(), expected, refusal: if is_offered { 400 } else { 403 })
+  @compare_day(@model.now)
+}
+
+test "tools are switched just as a slow model does it" with scenarios {
+  set_time_limit(5m)
+  play(() => {
+    var game = Game(each(0..3))
+    for scale in Scale.all {
+      game.begin_a_round(scale)
+      for _ in 0..200 {
+        match game.dice.below(20) {
+          0 => game.plan_a_job()
+          1..=2 => game.wait_for_a_start_or_end()
+          3..=9 => game.switch_tool()
+          10..=13 => game.reserve(from: game.model.now / 5 * 5 + 5)
+          else => game.take_a_step()
+        }
+
+        game.compare_jobs()
+      }
+
+      game.compare_logs()
+    }
+
+    for case in [
+      "a sitting that's switched",
+      "a booking that's about to end",
+      "a job that has ended",
+      "a tool that's taken",
+      "too little air",
     ] {
       expect game.met.has(case)
     }

@@ -64,6 +64,21 @@ pub fn Model.finish(self, caller: Str, held: Work) -> Model? {
   next
 }
 
+pub fn Model.may_switch(self, caller: Str, held: Work) -> Bool {
+  caller == held.person
+    and @is_under_way(held)
+    and held.end - @now > 5
+    and not @jobs.any(it => it.id == held.job and it.is_ended)
+}
+
+// `id` is the second booking's.
+pub fn Model.switch_tool(self, caller: Str, held: Work, tool: Str, id: Str) -> Model? {
+  if not @may_switch(caller, held) or tool == held.tool { return none }
+  first = Work { ..held, end: (@now / 5 + 1) * 5 }
+  second = Work { ..held, id, tool, start: first.end, draw: try @draws.get(tool) }
+  Model { ..self, booked: @booked.filter(it => it != held) + [first, second] }.if_possible()
+}
+
 pub fn Model.set_figures(self, figures: Compressor) -> Model? {
   Model { ..self, figures }.if_possible()
 }
