@@ -7,6 +7,10 @@ pub type Remark = Text where it.char_count() <= 80, "Keep this to 80 characters.
 pub data Plan { tool_id: Text, day: Date, from: ClockTime, until: ClockTime, specimen: Remark = "" }
 
 pub fn Plan.new(tool_id: Str, span: Span, specimen: Remark = "") -> Plan {
+  spec day_start = result.day.day_number() * 1440
+  claim day_start + result.from == span.start and day_start + result.until == span.end
+  claim result.tool_id == tool_id and result.specimen == specimen
+
   day = day_of(span.start)
   Plan { tool_id, day, from: span.start - midnight(day), until: span.end - midnight(day), specimen }
 }

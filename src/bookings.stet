@@ -7,17 +7,22 @@ import ../share/air { Stint }
 import ../share/compressor { Compressor, Flow }
 import ../share/minutes { Minute, next_mark, Span }
 import ../share/plan { out_of_order, Plan }
+import ../share/reach { reach_is_enough }
 import ../share/schedule { Schedule }
-import ../share/terms { may_book, nearby_stints_decide }
+import ../share/terms { all_but, has_room, may_book, nearby_stints_decide }
 import ./access
 import ./book
 import ./booking_rules
 import ./notices { Cause }
 import ./sound_book {
-  changed_rows_are_enough, is_sound, part_has_room, saving_with_room, spares_the_compressor,
+  changed_rows_are_enough, has_no_double_booking, is_saved_once, is_sound, only_saves,
+  others_are_the_other_rows, part_has_room, saving_with_room, spares_the_compressor,
 }
 import ./state { Booking, Notice, State }
+import ./switch_terms { is_at_work, may_switch, parts_of }
 import ./wall_clock
+
+part proofs/bookings
 
 // The stint that a plan asks for, or none if its tool isn't in service or its times are out of
 // order.
@@ -203,21 +208,90 @@ export mutation switch_tool(
   seen: Seen<Slot>,
   tool_id: Text,
 ) -> Text {
+  require user.id == tx.user_id  // The server supplies both, but a claim doesn't know that.
+
+  spec minute = wall_clock.minute_at(old tx.now)
+  spec was = (old db).bookings.row(seen.value.id)
+  claim if is_sound(old db, minute) {
+    succeeds
+      == (was is some(held)
+        and seen.value == Slot(seen.value.id, held)
+        and may_switch(old db, user.id, held, tool_id, minute))
+  }
+
+  claim if succeeds {
+    was is some(held)
+      and parts_of(old db, held, tool_id, minute) is some((first, second))
+      and (old db).bookings.row(result) is none
+      and db.bookings.row(seen.value.id) == first
+      and db.bookings.row(result) == second
+      and every other_id: Text {
+        other_id == seen.value.id
+          or other_id == result
+          or db.bookings.row(other_id) == (old db).bookings.row(other_id)
+      }
+  }
+
+  claim identical(db.jobs, (old db).jobs) and identical(db.notices, (old db).notices)
+
+  // These are the harms. Nobody gains or loses a minute at the bench, and nor does any job.
+  claim if succeeds {
+    every user_id: Text {
+      every at: Minute {
+        is_at_work(db, user_id, at) == is_at_work(old db, user_id, at)
+      }
+    }
+  }
+
+  claim if succeeds {
+    every job_id: Text {
+      book.minutes_for(db.bookings.entries(), job_id)
+        == book.minutes_for((old db).bookings.entries(), job_id)
+    }
+  }
+
   (id, now) = (seen.value.id, wall_clock.minute_at(tx.now))
   saved = access.booking(db, user, id, :switch_tool, now)
   seen.check_unchanged(Slot(id, saved))
   if access.switch_refusal(db, user, saved, now) is some(reason) { fail calls.forbidden(reason) }
   if tool_id == saved.stint.tool_id { fail calls.invalid("Choose another tool.") }
+  spec whole = saved
   var shortened = saved
   shortened.stint.span.end = next_mark(now)
+  spec kept = shortened
   db.bookings.put(id, shortened)
+  spec midway = db
 
-  // The rest is judged as a change of tool, since she holds that time even if the hours have
+  // The rest is judged as a change of tool, since that time is held even if the hours have
   // changed.
   rest = Stint { ..saved.stint, span: Span { start: next_mark(now), end: saved.stint.span.end } }
-  booking = checked_booking(db, tx, Plan(tool_id, rest.span, saved.specimen), replacing: rest)
+  plan = Plan(tool_id, rest.span, saved.specimen)
+  proof {
+    if is_sound(old db, now) {
+      part_has_room(old db, id, whole.stint, kept.stint, now)
+      saving_with_room(old db, db, id, kept.stint, now)
+    }
+
+    if has_no_double_booking(old db) and asked_for(db, tx.user_id, plan) is some(wanted) {
+      rest_is_judged_as_new(old db, db, id, whole.stint, kept.stint, rest, wanted, now)
+    }
+  }
+
+  booking = Booking { ..checked_booking(db, tx, plan, replacing: rest), job_id: saved.job_id }
   new_id = tx.new_id()
-  db.bookings.insert(new_id, Booking { ..booking, job_id: saved.job_id })
+  spec added = booking
+  db.bookings.insert(new_id, booking)
+  proof {
+    if has_no_double_booking(old db) { saving_with_room(midway, db, new_id, added.stint, now) }
+    split_adds_up(
+      (old db).bookings.entries(),
+      db.bookings.entries(),
+      (id, whole),
+      (id, kept),
+      (new_id, added),
+    )
+  }
+
   check_clock(db, shortened, now, "switched")
   new_id
 }

@@ -58,7 +58,7 @@ spec fn is_in_another_row(db: State, id: Text, stint: Stint) -> Bool {
 
 // Two equal stints would be a double booking. So leaving out a row's stint leaves out just that
 // row.
-proof fn others_are_the_other_rows(db: State, id: Text) {
+pub proof fn others_are_the_other_rows(db: State, id: Text) {
   require has_no_double_booking(db)
 
   spec others = all_but(all_stints(db), db.bookings.row(id)?.stint)
@@ -83,7 +83,7 @@ proof fn others_are_the_other_rows(db: State, id: Text) {
   }
 }
 
-proof fn is_saved_once(db: State, stint: Stint) {
+pub proof fn is_saved_once(db: State, stint: Stint) {
   require has_no_double_booking(db)
   claim all_stints(db).count_of(stint) == Int(all_stints(db).has(stint))
 }
