@@ -102,6 +102,18 @@ test "if someone books the new tool or its air at the same moment, just one of t
   })
 }
 
+test "whatever fails, a switch is saved whole or not at all" {
+  set_time_limit(3m)
+  play(() => {
+    shop = shop_at_work()
+    call = switching(shop.amina, shop.needle)
+    reply = simulate(() => shop.amina.post_call(call))
+    left = booked(shop)
+    is_switched = left == ["amina Pen 09:00–09:35", "amina Needle 09:35–11:00"]
+    expect is_switched or (reply.end is not :status(200) and left == ["amina Pen 09:00–11:00"])
+  })
+}
+
 // Gives the minutes in all of the sittings of amina's job.
 fn job_total(shop: Shop) -> Int {
   job = shop.amina.send(Server.jobs.mine())[0]
