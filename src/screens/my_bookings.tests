@@ -1,10 +1,10 @@
 // These scenes read back a preparator's own bookings.
-import test_tabs { css }
+import test_tabs { BrowserTab, css }
 import server/scenarios { becomes_true, wait }
 import ../../share/minutes { tuesday }
 import ../../share/plan { Plan }
 import ../bookings
-import ../fixtures { busy_shop, make_booking, open_shop, planned }
+import ../fixtures { busy_shop, make_booking, open_shop, planned, Shop }
 import ../main { play }
 
 with scenarios, test_tabs
@@ -55,5 +55,66 @@ test "the log adds up the time that's been worked on a specimen" {
     expect tab.is_visible("1 h 55 min in all")
     tab.type(css("input[type=search]"), "walli")
     expect becomes_true(2s, () => tab.is_visible("1 h 35 min in all"))
+  })
+}
+
+fn work(shop: Shop, tool_id: Str, from: Str, until: Str, specimen: Str) {
+  _ = shop.amina.send(Server.bookings.reserve(Plan { ..planned(tool_id, from, until), specimen }))
+}
+
+// Gives the times of the rows that are listed, and then their total.
+fn found(tab: BrowserTab) -> List<Text> {
+  wait(1s)
+  tab.texts(css("tbody td:nth-child(2)")) + tab.texts(css(".total"))
+}
+
+fn search(tab: BrowserTab, typed: Str) -> List<Text> {
+  tab.type(css("input[type=search]"), typed)
+  found(tab)
+}
+
+fn toggle_tool(tab: BrowserTab, tool: Str) {
+  tab.click(css("button[aria-expanded]", showing: "Tool"))
+  tab.click(css("label", showing: tool))
+  tab.press("escape")
+}
+
+test "a specimen's name finds just its own time, and other searches find what a row shows" {
+  play(() => {
+    shop = open_shop()
+    work(shop, shop.pen, "09:00", "09:50", "Phacops 1")
+    work(shop, shop.pen, "10:00", "11:00", "Phacops 2")
+    work(shop, shop.pen, "13:00", "15:00", "Phacops 3")
+    work(shop, shop.pen, "16:00", "16:20", "Phacops 21")
+    wait(9h)
+    tab = shop.amina.open_tab("/mine")
+    expect search(tab, "Phacops 2") == ["10:00–11:00", "1 h in all"]
+    expect search(tab, "Phacops 1") == ["09:00–09:50", "50 min in all"]
+    expect search(tab, "Phacops 21") == ["16:00–16:20", "20 min in all"]
+    for typed in ["phac", "Monday", "1 March"] {
+      expect search(tab, typed)
+        == ["16:00–16:20", "13:00–15:00", "10:00–11:00", "09:00–09:50", "4 h 10 min in all"]
+    }
+
+    expect search(tab, "13:00") == ["13:00–15:00", "2 h in all"]
+    expect search(tab, "Phacops 4") == ["0 min in all"]
+  })
+}
+
+test "a search ignores case, accents and spaces at its ends, and the tool filter narrows it" {
+  play(() => {
+    shop = open_shop()
+    work(shop, shop.pen, "09:00", "09:30", "Métacanthina A")
+    work(shop, shop.pen, "10:00", "10:15", "Métacanthina AB")
+    work(shop, shop.needle, "11:00", "11:20", "metacanthina a")
+    wait(3h)
+    tab = shop.amina.open_tab("/mine")
+    expect search(tab, " METACANTHINA A ") == ["11:00–11:20", "09:00–09:30", "50 min in all"]
+    toggle_tool(tab, "Pen")
+    expect found(tab) == ["09:00–09:30", "30 min in all"]
+    toggle_tool(tab, "Pen")
+    expect search(tab, "Métacanthina")
+      == ["11:00–11:20", "10:00–10:15", "09:00–09:30", "1 h 5 min in all"]
+    expect search(tab, "Needle") == ["11:00–11:20", "20 min in all"]
   })
 }
