@@ -1,7 +1,8 @@
 // These scenes read back a preparator's own bookings.
+import random
 import test_tabs { BrowserTab, css }
 import server/scenarios { becomes_true, wait }
-import ../../share/minutes { tuesday }
+import ../../share/minutes { clock_text, length_text, tuesday }
 import ../../share/plan { Plan }
 import ../bookings
 import ../fixtures { busy_shop, make_booking, open_shop, planned, Shop }
@@ -74,7 +75,7 @@ fn search(tab: BrowserTab, typed: Str) -> List<Text> {
 }
 
 fn toggle_tool(tab: BrowserTab, tool: Str) {
-  tab.click(css("button[aria-expanded]", showing: "Tool"))
+  tab.click("Filter by Tool")
   tab.click(css("label", showing: tool))
   tab.press("escape")
 }
@@ -116,5 +117,63 @@ test "a search ignores case, accents and spaces at its ends, and the tool filter
     expect search(tab, "Métacanthina")
       == ["11:00–11:20", "10:00–10:15", "09:00–09:30", "1 h 5 min in all"]
     expect search(tab, "Needle") == ["11:00–11:20", "20 min in all"]
+  })
+}
+
+// Each list has one specimen's spellings, with the plain one first. The names hold each other's
+// words and what the other columns show.
+const spellings: List<List<Text>> = [
+  ["phacops", "Phacops", " PHACOPS"],
+  ["phacops 1", "Phacops 1 ", "Phacops  1"],
+  ["phacops 12", "Phácops 12", "\u{a0}phacops 12\u{a0}"],
+  ["1 phacops", "1 Phacops", "1 Pha\u{301}cops"],
+  ["pen", "Pen", "Pén "],
+  ["march", "March", " MARCH "],
+  ["10", " 10", "10 "],
+  ["a, 5%", "A, 5%", "à, 5%"],
+  ["فاكوبس 2", "فَاكوبس 2", " فاكوبس 2"],
+  ["", "", " "],
+]
+
+// These are no specimen's whole name, and some only show if two columns are run together.
+const other_searches: [Str] = [
+  "phac", "ops 1", "1", "2", "monday 1", "1 monday", "2027", "10:", "–11", "eedle", "min",
+  "march 09", "phacops pen", "12 phacops", "فاكوبس",
+]
+
+data Worked { times: Text, specimen: Text, tool: Text, length: Int }
+
+test "in any log, a whole name totals all of its specimen's time and no other's" {
+  set_time_limit(2m)
+  play(() => {
+    shop = open_shop()
+    var dice = random.new(each(0..4)), log = List<Worked>()
+    for step in 0..16 {
+      names = spellings[dice.below(spellings.size)]
+      (tool, tool_id) = if dice.below(2) == 0 { ("pen", shop.pen) } else { ("needle", shop.needle) }
+      (start, length) = (9 * 60 + step / 2 * 65 + step % 2 * 15, 5 + 5 * dice.below(3))
+      (from, until) = (clock_text(start), clock_text(start + length))
+      work(shop, tool_id, from, until, names[dice.below(3)])
+      log.insert(0, Worked { times: "{from}–{until}", specimen: names[0], tool, length })
+    }
+
+    wait(9h)
+    tab = shop.amina.open_tab("/mine")
+    is_filtered = each(false, true)
+    if is_filtered { toggle_tool(tab, "Pen") }
+    searches = spellings.map(names => (copy names[dice.below(3)], copy names[0]))
+      + other_searches.map(typed => (Text(typed), Text(typed)))
+    for (typed, plain) in searches {
+      var wanted = log.filter(it => plain != "" and it.specimen == plain)
+      if wanted.is_empty() {
+        wanted = log.filter(
+          it => ["monday 1 march", it.times, it.specimen, it.tool].any(cell => cell.contains(plain))
+        )
+      }
+
+      wanted.retain(it => it.tool == "pen" or not is_filtered)
+      total = "{length_text(wanted.sum(it => it.length))} in all"
+      expect (typed, search(tab, typed)) == (typed, wanted.map(it => it.times) + [total])
+    }
   })
 }
