@@ -34,6 +34,10 @@ Switching tools:
 18. A switch is saved whole or not at all. Nobody loses the old tool without getting the new one.
 19. A switch never changes when its person starts or stops, or the total time of their job.
 
+Bench time:
+
+20. A search for a specimen's whole name totals all of its time in the log, and no other specimen's.
+
 ## Other rules
 - People join only by invitation. An open one's sender is whoever last sent it, or last changed the invited person's role.
 - Disabling someone withdraws all of their open invitations. Demoting them withdraws those that their new role couldn't send: a foreman keeps those for preparators, and a preparator keeps none. Enabling or promoting them brings none back, and people who have accepted stay as they are.
@@ -47,6 +51,7 @@ Switching tools:
 - A tool's new draw applies to its coming bookings, and is refused if they'd no longer fit, or while the tool is in use.
 - Taking a tool out of service cancels its coming bookings, and is refused while it's in use. Disabling a person cancels theirs.
 - A person's log of their bench time goes back 90 days. Older days can still be opened in the book.
+- A search of that log for a specimen's whole name lists just that specimen. Any other lists the rows whose day, time, specimen or tool shows it in one piece. Both ignore case, accents and spaces at either end, and count a doubled space as one, since that's how a row shows it. The tool filter then narrows the list, and the total is that of all the rows found, on every page.
 - No two tools have the same name, ignoring case and invisible characters. A tool is never deleted.
 - The page asks before anything that cancels or ends a booking.
 - It also asks before disabling or demoting someone withdraws an invitation, and names the people invited. One that's sent while the question is open goes too, so that nobody can hold off their own removal by sending more.

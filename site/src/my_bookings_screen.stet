@@ -1,7 +1,8 @@
 // A preparator's coming bookings, and a log of their bench time.
 import fields
+import locale
 import time { Date }
-import extra/data_table { DataTable }
+import extra/data_table { DataTable, FilterOption, Query }
 import ../../share/minutes { day_of, day_text, length_text, Minute }
 import ../../src/jobs
 import ../../src/sheets { Entry }
@@ -92,7 +93,15 @@ view Switcher(entry: Entry, now: Minute, on.close) {
   }
 }
 
-data LogRow { id: Text, day: Date, times: Text, specimen: Text, tool: Text, minutes: Int }
+data LogRow {
+  id: Text,
+  day: Date,
+  day_text: Text,
+  times: Text,
+  specimen: Text,
+  tool: Text,
+  minutes: Int,
+}
 
 LogRow is fields.Fields
 
@@ -101,6 +110,7 @@ fn LogRow.new(entry: Entry) -> LogRow {
   LogRow {
     id: entry.id,
     day: day_of(span.start),
+    day_text: day_text(day_of(span.start)),
     times: span.text(),
     specimen: entry.specimen,
     tool: entry.tool,
@@ -108,16 +118,50 @@ fn LogRow.new(entry: Entry) -> LogRow {
   }
 }
 
+// Leaves out case, accents and the spaces that a row doesn't show.
+fn search_key(text: Str) -> Text { Query { search: text }.search_words().join(" ") }
+
+fn rows_found(rows: [LogRow], search: Str) -> List<LogRow> {
+  // A specimen's whole name finds all of its rows, and no other's.
+  claim every named in rows {
+    if search_key(search) != "" and search_key(search) == search_key(named.specimen) {
+      result == rows.filter(row => search_key(row.specimen) == search_key(named.specimen))
+    }
+  }
+
+  wanted = search_key(search)
+  if wanted == "" { return rows }
+  of_specimen = rows.filter(row => search_key(row.specimen) == wanted)
+  if not of_specimen.is_empty() { return of_specimen }
+  rows.filter(
+    row => [row.day_text, row.times, row.specimen, row.tool].any(
+      cell => search_key(cell).contains(wanted)
+    )
+  )
+}
+
+// These come from the whole log, or the filter would let go of a tool that a search leaves out.
+fn tool_options(done: [Entry]) -> List<FilterOption> {
+  var names = Set.of(done.map(entry => entry.tool)).map(name => copy name)
+  locale.sort_by(edit names, name => copy name)
+  names.map(name => FilterOption { value: name, label: name })
+}
+
 view BenchLog(done: List<Entry>, since: Date) {
+  var query = Query {}
   live rows = done.reversed().map(entry => LogRow(entry))
+  live found = rows_found(@rows, @query.search)
+
+  // The table searches too, but for each word by itself. It keeps all that were found, so long as
+  // it reads the same cells.
   live columns = [
-    data_table.column("day", "Day"),
+    data_table.column("day", "Day", also_shows: ["day_text"]),
     data_table.column("times", "Time"),
     data_table.column("specimen", "Specimen", cell_class: "wrap"),
-    data_table.column("tool", "Tool", filter: true),
+    data_table.column("tool", "Tool", options: tool_options(done)),
     data_table.column("minutes", "Length", searchable: false),
   ]
-  live log = data_table.table(@rows, row => row.id, @columns)
+  live log = data_table.table(@found, row => row.id, @columns, @query, on.query: @query = value)
   live total = @log.matching_rows().sum(row => row.minutes)
 
   <section>
@@ -137,7 +181,7 @@ view BenchLog(done: List<Entry>, since: Date) {
       }
       view cell(row, field) {
         match field {
-          "day" => "{day_text(row.day)}"
+          "day" => "{row.day_text}"
           "minutes" => "{length_text(row.minutes)}"
           else => "{@log.cell_text(row, field)}"
         }

@@ -5,7 +5,7 @@ import server/scenarios { becomes_true, wait }
 import ../../share/minutes { clock_text, length_text, tuesday }
 import ../../share/plan { Plan }
 import ../bookings
-import ../fixtures { busy_shop, make_booking, open_shop, planned, Shop }
+import ../fixtures { book_job, busy_shop, make_booking, open_shop, planned, Shop }
 import ../main { play }
 
 with scenarios, test_tabs
@@ -75,7 +75,7 @@ fn search(tab: BrowserTab, typed: Str) -> List<Text> {
 }
 
 fn toggle_tool(tab: BrowserTab, tool: Str) {
-  tab.click("Filter by Tool")
+  tab.click(css("[aria-label^='Filter by Tool']"))
   tab.click(css("label", showing: tool))
   tab.press("escape")
 }
@@ -117,6 +117,33 @@ test "a search ignores case, accents and spaces at its ends, and the tool filter
     expect search(tab, "Métacanthina")
       == ["11:00–11:20", "10:00–10:15", "09:00–09:30", "1 h 5 min in all"]
     expect search(tab, "Needle") == ["11:00–11:20", "20 min in all"]
+  })
+}
+
+test "the total counts the rows on every page, and Reset brings back the rest" {
+  play(() => {
+    shop = open_shop()
+    work(shop, shop.pen, "09:00", "09:20", "Walliserops B")
+    _ = book_job(shop.amina, shop.pen, "60:00", tuesday)
+    wait(24h * 14)
+    tab = shop.amina.open_tab("/mine")
+    expect search(tab, "walliserops").last() == "60 h in all" and tab.is_visible("1–25 of 30")
+    tab.click("Reset")
+    expect found(tab).last() == "60 h 20 min in all" and tab.is_visible("1–25 of 31")
+  })
+}
+
+test "a specimen is found while its column is hidden" {
+  play(() => {
+    shop = open_shop()
+    work(shop, shop.pen, "09:00", "09:20", "Phacops 2")
+    wait(1h)
+    tab = shop.amina.open_tab("/mine")
+    tab.click("Columns")
+    tab.click(css("label", text: "Specimen"))
+    tab.press("escape")
+    expect search(tab, "Phacops 2") == ["09:00–09:20", "20 min in all"]
+    expect not tab.has_text(css("tbody"), "Phacops")
   })
 }
 
