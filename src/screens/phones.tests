@@ -1,8 +1,10 @@
 // These scenes measure the forms in narrow windows.
 import test_tabs { BrowserTab, css, open_blank_tab }
 import server/scenarios { TestClient }
+import ../../share/job { Sitting }
 import ../../share/minutes { tuesday }
-import ../fixtures { make_booking, open_shop }
+import ../fixtures { add_tool, make_booking, open_shop, usual_choices }
+import ../jobs
 import ../main { play }
 
 with scenarios, test_tabs
@@ -44,5 +46,47 @@ test "on a phone, the forms show the chosen day and times whole" {
     tab.click("Book a job")
     expect screen.shows_time("From") and screen.shows_time("Until")
     expect screen.shows_day("First day") and not tab.overflows_horizontally(css("html, dialog"))
+  })
+}
+
+// Tries the open form at widths from 320 pixels up, which include both sides of a phone's 640.
+fn Screen.check_form(self, title: Str) {
+  for width in [320, 340, 360, 390, 430, 480, 560, 639, 640, 700, 768, 860, 1280] {
+    @tab.resize(width, 800)
+    for (field, share) in [("dialog [type=date]", 1.0), ("dialog select", 0.6)] {
+      if @tab.count(css(field)) == 0 { continue }
+      is_whole = @tab.bounding_boxes(css(field)).all(it => it.width >= share * @date_width)
+      expect (title, width, field, is_whole) == (title, width, field, true)
+    }
+
+    spills = @tab.overflows_horizontally(css("html, dialog, dialog form, dialog .stack"))
+    expect (title, width, spills) == (title, width, false)
+  }
+}
+
+test "every form shows its days and times whole at any width, even beside the longest names" {
+  set_time_limit(3m)
+  play(() => {
+    shop = open_shop()
+    tool = "W".repeat(40)
+    tool_id = add_tool(shop.owner, tool, 10)
+    make_booking(shop.owner, tool_id, "09:00", "11:00")
+    sittings = [Sitting { day: tuesday, from: 9 * 60, until: 10 * 60 }]
+    specimen = "W".repeat(80)
+    _ = shop.owner.send(Server.jobs.book_new(specimen, 200 * 60, usual_choices(tool_id), sittings))
+    screen = open_tuesday(shop.owner, 1280, is_touched: each(true, false))
+    for (address, button) in [
+      ("/", "Book a tool"),
+      ("/", "Book a job"),
+      ("/", "Change {tool} 09:00–11:00"),
+      ("/", "Switch tool from {tool} 09:00–11:00"),
+      ("/mine", "Book the rest of {specimen}"),
+      ("/workshop", "Change the hours"),
+      ("/workshop", "Change its figures"),
+    ] {
+      screen.tab.visit(address)
+      screen.tab.click(button)
+      screen.check_form(button)
+    }
   })
 }
