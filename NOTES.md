@@ -56,6 +56,7 @@ Bench time:
 - The page asks before anything that cancels or ends a booking.
 - It also asks before disabling or demoting someone withdraws an invitation, and names the people invited. One that's sent while the question is open goes too, so that nobody can hold off their own removal by sending more.
 - The form says when a single booking, new or moved, would begin at once and so couldn't be cancelled.
+- From 320 pixels up, every form shows its chosen days and times whole, with no scrolling sideways.
 - The timeline shows a word whole or not at all. A booking's details show on hover or focus.
 - Only the three notices whose bookings start first show until the rest are asked for. "Dismiss all" dismisses just those that the page had counted, so one that has come or been rewritten since stays.
 

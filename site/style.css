@@ -93,7 +93,12 @@ fieldset[name=code] { display: contents }
 .entry small, .openings small { white-space: normal }
 
 .booking-dialog { width: 30rem }
-.when { display: grid; grid-template-columns: 1.5fr 1fr 1fr; gap: 0.75rem }
+
+/* The times go below the day unless all three have the width that the browser asks for them. */
+.when { display: flex; flex-wrap: wrap; gap: 0.75rem }
+.when > * { flex: auto }
+.when select { min-width: 6.25rem }
+
 .forecast {
   display: grid;
   align-content: center;
@@ -114,7 +119,8 @@ fieldset[name=code] { display: contents }
 .job-dialog { width: 56rem }
 .job-dialog form { display: grid; grid-template-columns: 1fr 1fr; gap: 1rem 2rem }
 .job-dialog form > :not(.stack) { grid-column: 1 / -1 }
-.length { display: grid; grid-template-columns: 7rem 7rem 1fr; gap: 0.25rem 0.75rem }
+.job-dialog p { overflow-wrap: anywhere }
+.length { display: grid; grid-template-columns: minmax(0, 7rem) 7rem 1fr; gap: 0.25rem 0.75rem }
 .length label { display: flex }
 .weekdays { display: grid; grid-template-columns: repeat(7, 1fr); gap: 0.25rem }
 .weekdays label { display: flex; flex-direction: column; align-items: center; gap: 0.15rem }

@@ -74,15 +74,18 @@ view PlanFields(edit draft: Draft<Plan>, sheet: Sheet, replacing: Stint? = none)
   </label>
   <div class="when">
     <Field label="Day" type="date" value={edit @draft.day} disabled={@had_begun} required/>
-    <label>
-      "From"
-      <select value={edit @draft.from} disabled={@had_begun}>
-        <TimeOptions first={@first} last={@last}/>
-      </select>
-    </label>
-    <label>
-      "Until" <select value={edit @draft.until}><TimeOptions first={@first} last={@last}/></select>
-    </label>
+    <div class="side-by-side">
+      <label>
+        "From"
+        <select value={edit @draft.from} disabled={@had_begun}>
+          <TimeOptions first={@first} last={@last}/>
+        </select>
+      </label>
+      <label>
+        "Until"
+        <select value={edit @draft.until}><TimeOptions first={@first} last={@last}/></select>
+      </label>
+    </div>
   </div>
   <div class="row lengths" role="group" aria-label="How long">
     from = @draft.from.value() else @first

@@ -169,19 +169,23 @@ view ChoiceFields(edit draft: Draft<Request>, sheet: Sheet) {
   </label>
   <div class="when">
     <Field label="First day" type="date" value={edit @draft.first_day} required/>
-    <div>
-      <label>
-        "From"
-        <select value={edit @draft.choices.from}><TimeOptions first={@first} last={@last}/></select>
-      </label>
-    </div>
-    <div>
-      <label>
-        "Until"
-        <select value={edit @draft.choices.until}>
-          <TimeOptions first={@first} last={@last}/>
-        </select>
-      </label>
+    <div class="side-by-side">
+      <div>
+        <label>
+          "From"
+          <select value={edit @draft.choices.from}>
+            <TimeOptions first={@first} last={@last}/>
+          </select>
+        </label>
+      </div>
+      <div>
+        <label>
+          "Until"
+          <select value={edit @draft.choices.until}>
+            <TimeOptions first={@first} last={@last}/>
+          </select>
+        </label>
+      </div>
     </div>
   </div>
   <fieldset name="choices.weekdays" class="weekdays">
