@@ -57,7 +57,8 @@ Bench time:
 - It also asks before disabling or demoting someone withdraws an invitation, and names the people invited. One that's sent while the question is open goes too, so that nobody can hold off their own removal by sending more.
 - The form says when a single booking, new or moved, would begin at once and so couldn't be cancelled.
 - From 320 pixels up, every form shows its chosen days and times whole, with no scrolling sideways.
-- The timeline shows a word whole or not at all. A booking's details show on hover or focus.
+- The timeline shows a word whole or not at all. A narrow bar keeps a name's first words. A booking's details show on hover or focus.
+- A name reads the same on the timeline as in "Runs and bookings": Arabic words go from right to left, within a line that goes from left to right. Times and amounts beside an Arabic name, whether a person's, a tool's or a specimen's, are drawn as they are beside any other.
 - Only the three notices whose bookings start first show until the rest are asked for. "Dismiss all" dismisses just those that the page had counted, so one that has come or been rewritten since stays.
 
 Switching tools:

@@ -43,16 +43,17 @@
 }
 .placed { position: absolute; inset-block: 0; font-size: 0.75rem; white-space: nowrap }
 
-/* What doesn't fit wraps to a second line, which is hidden. The empty item lets the first wrap too. */
-.whole { display: flex; flex-wrap: wrap; height: 1lh; overflow: hidden; white-space: pre }
-.whole::before { content: ""; height: 100% }
-.whole > * { flex: none }
+/* What doesn't fit wraps to a second line, which is hidden. The empty box lets the first word wrap
+   too. This is a line of text and not a row of boxes, so that Arabic words go from right to left. */
+.whole { display: block; height: 1lh; overflow: hidden; white-space: normal }
+.whole::before { content: ""; display: inline-block; width: 0.1px }
+.whole > * { white-space: nowrap }
 
 .lane.hours { min-height: 1.9rem; color: var(--muted-foreground) }
 .hours .placed { align-content: center; text-indent: 0.35rem }
 
 .run, .rest { inset-block: 0.65rem; display: grid; align-content: center }
-.run .whole, .rest .whole { justify-content: center }
+.run .whole, .rest .whole { text-align: center }
 .run { border-radius: 6px 0 0 6px; background: var(--run); color: white; font-weight: 600 }
 .rest {
   border-radius: 0 6px 6px 0;

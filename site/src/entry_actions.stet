@@ -5,6 +5,7 @@ import widgets/dialog
 import ../../share/minutes { Minute }
 import ../../src/bookings { Slot }
 import ../../src/sheets { Entry }
+import ./direction { isolated }
 import ./end_job { EndJobButton }
 
 // `day` is the one that goes without saying.
@@ -20,9 +21,10 @@ pub view EntryActions(
   live decision =
     calls.deciding_on(Slot { id: entry.id, tool_id: entry.stint.tool_id, span: @span })
   live name = "{entry.tool} {@span.text_for(day)}"
+  live drawn_name = "{isolated(entry.tool)} {@span.text_for(day)}"
 
   fn cancel() {
-    detail = "{entry.preparator} has {@name}. Someone else could then take the time."
+    detail = "{entry.preparator} has {@drawn_name}. Someone else could then take the time."
     if await dialog.confirm(
       "Cancel this booking?",
       detail,
@@ -35,7 +37,8 @@ pub view EntryActions(
   }
 
   fn finish() {
-    detail = "{entry.preparator} has {@name}. It will end within five minutes, which frees its air."
+    detail =
+      "{entry.preparator} has {@drawn_name}. It will end within five minutes, which frees its air."
     if await dialog.confirm("Finish early?", detail, accept: "Finish", decline: "Carry on") {
       await Server.bookings.finish(@decision.seen)
     }
@@ -68,7 +71,7 @@ pub view EntryActions(
       </button>
     }
     if offers_ending_job and entry.job_to_end is some(job_id) {
-      <EndJobButton job_id={job_id} name="that has {@name}"/>
+      <EndJobButton job_id={job_id} name="that has {@drawn_name}"/>
     }
   </span>
 }

@@ -2,6 +2,7 @@
 // inside the div.
 import ../../share/minutes { clock_text, mark }
 import ../../src/tools { Tool }
+import ./direction { isolated }
 
 pub view Field(label: Str, ...input) {<div><label>{label} <input .../></label></div>}
 
@@ -30,7 +31,7 @@ pub view ToolOptions(tools: List<Tool>) {
   for tool in tools {
     note = if tool.is_in_service { "{tool.details.draw} L/min" } else { "out of service" }
     <option value={tool.id} disabled={not tool.is_in_service}>
-      "{tool.details.name} · {note}"
+      "{isolated(tool.details.name)} · {note}"
     </option>
   }
 }

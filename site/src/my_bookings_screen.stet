@@ -8,6 +8,7 @@ import ../../src/jobs
 import ../../src/sheets { Entry }
 import ../../src/tools
 import ./booking_dialog { ChangeBookingDialog }
+import ./direction { isolated }
 import ./entry_actions { EntryActions }
 import ./job_list { JobList }
 import ./layout { Shell }
@@ -60,7 +61,7 @@ view ComingRow(entry: Entry, now: Minute, on.change: Text, on.switch: Text) {
     <div>
       <p><a href="/?day={@day}">"{day_text(@day)}, {entry.stint.span.text()}"</a></p>
       <small>
-        {entry.tool}
+        {isolated(entry.tool)}
         if not entry.specimen.is_blank() { " · {entry.specimen}" }
       </small>
     </div>

@@ -6,6 +6,7 @@ import ../../src/tools { Tool }
 import ./air_chart { AirChart }
 import ./axis { axis_of, HourLabels, Placed }
 import ./day { color_of, stints_of }
+import ./direction { isolated }
 import ./openings { Kind, Opening }
 
 // This is in pixels. A bar that would be too narrow for its words has them only in its tooltip.
@@ -107,7 +108,6 @@ view ToolLane(sheet: Sheet, tool: Tool, axis: Span, found: List<Opening>, on.pic
 
 view BookedBar(entry: Entry, axis: Span, is_own: Bool) {
   live span = entry.stint.span
-  live details = "{entry.preparator}, {@span.text()}"
   live name = if is_own { "You" } else { entry.preparator }
 
   <Placed
@@ -116,8 +116,8 @@ view BookedBar(entry: Entry, axis: Span, is_own: Bool) {
     class="booked"
     role="img"
     tabindex="0"
-    aria-label={@details}
-    data-tip={@details}
+    aria-label="{entry.preparator}, {@span.text()}"
+    data-tip="{isolated(entry.preparator)}, {@span.text()}"
   >
     <div class.own={is_own}>
       <b><Whole parts={@name.words().list().map(word => Text(word))}/></b>
@@ -130,9 +130,8 @@ view BookedBar(entry: Entry, axis: Span, is_own: Bool) {
 view Whole(parts: List<Text>) {
   <span class="whole">
     for i, part in parts key i {
-      <span>
-        {if i == 0 { part } else { " {part}" }}
-      </span>
+      if i > 0 { " " }
+      <span>{part}</span>
     }
   </span>
 }

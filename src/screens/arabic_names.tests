@@ -155,6 +155,7 @@ test "no screen or question lets an Arabic name turn round the times or amounts 
 
     tab.click(css("button", text: "Book the rest"))
     check_texts(tab)
+    tab.close()
     wait(6h)
     for address in ["/", "/mine", "/workshop", "/people"] {
       check_texts(shop.owner.open_tab(address))
