@@ -56,6 +56,7 @@ Bench time:
 - The page asks before anything that cancels or ends a booking.
 - It also asks before disabling or demoting someone withdraws an invitation, and names the people invited. One that's sent while the question is open goes too, so that nobody can hold off their own removal by sending more.
 - The form says when a single booking, new or moved, would begin at once and so couldn't be cancelled.
+- In the forms that book, change or switch, a refusal goes as soon as any choice is changed. A warning that a save may have gone through stays, and so does a question about a change made elsewhere.
 - From 320 pixels up, every form shows its chosen days and times whole, with no scrolling sideways.
 - The timeline shows a word whole or not at all. A narrow bar keeps a name's first words. A booking's details show on hover or focus.
 - A name reads the same on the timeline as in "Runs and bookings": Arabic words go from right to left, within a line that goes from left to right. Times and amounts beside an Arabic name, whether a person's, a tool's or a specimen's, are drawn as they are beside any other.

@@ -3,12 +3,13 @@ import editing { Draft }
 import widgets/dialog { Dialog }
 import widgets/toasts
 import ../../share/air { Stint }
-import ../../share/minutes { last_mark, length_text, midnight }
+import ../../share/minutes { ClockTime, last_mark, length_text, midnight }
 import ../../share/plan { Plan }
 import ../../src/bookings
 import ../../src/sheets { Entry, Sheet }
 import ./form_fields { DialogButtons, Field, TimeOptions, ToolOptions }
 import ./forecast { Forecast, latest_end }
+import ./refusals
 
 pub view NewBookingDialog(sheet: Sheet, suggested: Plan, on.close) {
   var draft = Draft<Plan>.blank().preset((edit blank) => blank.set(suggested))
@@ -17,6 +18,7 @@ pub view NewBookingDialog(sheet: Sheet, suggested: Plan, on.close) {
     <form
       edits={edit @draft}
       key="new"
+      on.input={refusals.dismiss()}
       on.submit={
         _ = await Server.bookings.reserve(form)
         toasts.show("It's in the book.", kind: :success)
@@ -37,6 +39,7 @@ pub view ChangeBookingDialog(sheet: Sheet, entry: Entry, on.close) {
     <form
       edits={edit @draft}
       key={entry.id}
+      on.input={refusals.dismiss()}
       on.submit={
         await Server.bookings.change(entry.id, form)
         await on.close()
@@ -66,6 +69,11 @@ view PlanFields(edit draft: Draft<Plan>, sheet: Sheet, replacing: Stint? = none)
   live begins_now = @start == last_mark(sheet.now)
     and not (replacing is some(stint) and stint.span.start <= sheet.now)
 
+  fn end_at(until: ClockTime) {
+    @draft.until.set(until)
+    refusals.dismiss()
+  }
+
   <label>
     "Tool"
     <select value={edit @draft.tool_id} disabled={@had_begun}>
@@ -90,16 +98,14 @@ view PlanFields(edit draft: Draft<Plan>, sheet: Sheet, replacing: Stint? = none)
   <div class="row lengths" role="group" aria-label="How long">
     from = @draft.from.value() else @first
     for length in [15, 30, 60] if from + length <= @last {
-      <button type="button" class="small" on.click={@draft.until.set(from + length)}>
+      <button type="button" class="small" on.click={end_at(from + length)}>
         {length_text(length)}
       </button>
     }
     if @sheet_of_day is some(shown)
         and @draft.value() is some(plan)
         and latest_end(shown, plan, replacing) is some(end) {
-      <button type="button" class="small" on.click={@draft.until.set(end)}>
-        "As long as fits"
-      </button>
+      <button type="button" class="small" on.click={end_at(end)}>"As long as fits"</button>
     }
   </div>
   <Field

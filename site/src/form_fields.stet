@@ -57,8 +57,7 @@ pub view LengthField(label: Str, initial: Int?, on.enter: Text, ...input) {
 
   <fieldset class="length">
     <legend>{label}</legend>
-    // A refusal is shown at the hours. The key clears it when it's the minutes that are put right.
-    <label class="input" key={@minutes}>
+    <label class="input">
       <input
         inputmode="numeric"
         aria-label="{label}, hours"

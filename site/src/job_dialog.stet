@@ -14,6 +14,7 @@ import ./day { usable_tools }
 import ./forecast { Misfit }
 import ./form_fields { Field, LengthField, TimeOptions, ToolOptions }
 import ./proposal { Proposal, ProposedSittings }
+import ./refusals
 
 data Request { specimen: Specimen, needed: Needed, first_day: Date, choices: Choices }
 
@@ -98,7 +99,10 @@ pub view JobDialog(sheet: Sheet, rest_of: read Job? = none, on.close) {
     <form
       edits={edit @draft}
       key={rest_of?.id else "new"}
-      on.input={@has_changed = false}
+      on.input={
+        @has_changed = false
+        refusals.dismiss()
+      }
       on.submit={await book(form)}
     >
       <h2>{@title}</h2>

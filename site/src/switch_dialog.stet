@@ -6,6 +6,7 @@ import ../../src/bookings { Slot }
 import ../../src/sheets { Entry }
 import ../../src/tools { Tool }
 import ./form_fields { ToolOptions }
+import ./refusals
 
 pub view SwitchDialog(entry: Entry, tools: List<Tool>, now: Minute, on.close) {
   var chosen_id: Text = tools.first_where(it => is_offered(it, entry))?.id else ""
@@ -18,6 +19,7 @@ pub view SwitchDialog(entry: Entry, tools: List<Tool>, now: Minute, on.close) {
 
   <Dialog aria-label="Switch tool" on.close={on.close()}>
     <form
+      on.input={refusals.dismiss()}
       on.submit={
         _ = await Server.bookings.switch_tool(@decision.seen, @chosen_id)
         await on.close()
