@@ -1,4 +1,5 @@
 // These scenes read back what a day says once the compressor's figures have been changed.
+import random
 import test_tabs { css }
 import time { Date }
 import server/scenarios { kill, start, wait }
@@ -52,5 +53,49 @@ test "it says nothing if the first figures were put back, or only saved unchange
     set_figures(shop, each(usual, Compressor { ..usual, supply: 60, rest: 45 }))
     set_figures(shop, usual)
     expect said_on(shop, monday) == ["The supply is 100"]
+  })
+}
+
+test "after any changes, each day has its last figures, and its first just when they differ" {
+  set_time_limit(2m)
+  play(() => {
+    shop = open_shop()
+    choices: List<(Compressor, Text)> = [
+      (usual, "100 L/min, runs of 2 h and rests of 30 min"),
+      (Compressor { ..usual, supply: 60 }, "60 L/min, runs of 2 h and rests of 30 min"),
+      (
+        Compressor { ..usual, longest_run: 90 },
+        "100 L/min, runs of 1 h 30 min and rests of 30 min",
+      ),
+      (Compressor { ..usual, rest: 45 }, "100 L/min, runs of 2 h and rests of 45 min"),
+    ]
+
+    // The days run from the Sunday before the figures were entered, to one that's still to come.
+    var dice = random.new(each(0..3)), last = 0
+    var expected: List<List<Text>> = [["The supply is 100"]]
+    wait(14h + 58m)
+    for _ in 0..8 {
+      first = last
+      for _ in 0..dice.below(4) {
+        last = dice.below(choices.size)
+        set_figures(shop, choices[last].0)
+      }
+
+      notes: List<Text> = if last == first {
+        []
+      } else {
+        ["{changed} At first they were {choices[first].1}."]
+      }
+
+      expected.push(notes + ["The supply is {choices[last].0.supply}"])
+
+      // So the changes come in turn just before a midnight and just after one.
+      wait(if expected.size % 2 == 0 { 3m } else { 48h - 3m })
+    }
+
+    expected.push(["The supply is {choices[last].0.supply}"])
+    for i, said in expected {
+      expect said_on(shop, monday.plus_days(i - 1) else never) == said
+    }
   })
 }
