@@ -48,6 +48,7 @@ Bench time:
 - An opening can be booked whole, but taking one may close another. Openings begin at the next mark.
 - New opening hours leave existing bookings alone. They're 08:00 to 18:00 until the owner changes them.
 - Tighter figures are refused while a booking relies on the old ones, and the refusal names one that's in the way. What's already over is never judged again.
+- A day is drawn against its last figures. If those differ from the first that it had, it says so above the timeline, and gives the first.
 - A tool's new draw applies to its coming bookings, and is refused if they'd no longer fit, or while the tool is in use.
 - Taking a tool out of service cancels its coming bookings, and is refused while it's in use. Disabling a person cancels theirs.
 - A person's log of their bench time goes back 90 days. Older days can still be opened in the book.
@@ -87,5 +88,4 @@ Limits:
   - any change to the tools that leaves a booking that isn't over at odds with its own tool.
 - There's no allowance for each person, so one preparator could use up every run for 90 days. Staff can cancel those bookings.
 - A job is booked in one change, which the server stops after 10 seconds, saving nothing. The largest, 2,400 sittings of five minutes, takes 0.2 seconds in an empty book, and about 9 in one that has 720 bookings a day.
-- Past work is shown against the figures at the end of its day. If they're tightened at noon, the morning can read "80 L/min" beside "The supply is 30".
 - If a longer rest joins past work into a run of over a day, that run may be shown without its far end.

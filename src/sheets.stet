@@ -34,6 +34,7 @@ pub data Sheet {
   now: Minute,
   viewer_id: Text,
   compressor: Compressor,
+  first_figures: Compressor,  // These differ from `compressor` if they were changed on this day.
   hours: Hours,
   tools: List<Tool>,
   entries: List<Entry>,
@@ -85,6 +86,7 @@ export query of_day(user: User, db: State, moment: Now, asked_for: Date?) -> She
     now,
     viewer_id: user.id,
     compressor,
+    first_figures: db.earlier_figures.get(day) else compressor,
     hours: db.hours,
     tools: tools.all(db),
     entries: entries(db, user, now, nearby),

@@ -74,7 +74,8 @@ pub type State {
   pub senders: store.Table<Text, Text> = store.Table(),
   pub compressor: Compressor? = none,  // none until the owner enters it
 
-  // By the day on which they were replaced, so that the days before can be drawn as they were.
+  // By the day on which they were replaced, so that the days before can be drawn as they were. If
+  // that happened twice in a day, these are the first.
   pub earlier_figures: store.Table<Date, Compressor> = store.Table(),
   pub hours: Hours = Hours { opens: 8 * 60, closes: 18 * 60 },
   pub tools: store.Table<Text, Tool> = store.Table(),  // by id

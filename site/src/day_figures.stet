@@ -1,5 +1,6 @@
 // The figures at the top of a day: what the compressor is doing, and how near its limits it comes.
 import ../../share/air { drawn_at, peak }
+import ../../share/compressor { Compressor }
 import ../../share/minutes {
   day_of, end_text_for, length_text, time_text, time_text_for, whole_day,
 }
@@ -30,6 +31,15 @@ pub view DayFigures(sheet: Sheet) {
       <dd>"{length_text(sheet.compressor.rest)} of rest after each"</dd>
     </div>
   </dl>
+  if sheet.first_figures != sheet.compressor { <FirstFigures figures={sheet.first_figures}/> }
+}
+
+// Work that kept these figures can seem to break the ones that its day is drawn against.
+view FirstFigures(figures: Compressor) {
+  <p class="alert">
+    "The compressor's figures were changed on this day. At first they were {figures.supply} L/min, "
+    "runs of {length_text(figures.longest_run)} and rests of {length_text(figures.rest)}."
+  </p>
 }
 
 table Activity | label: Str {
