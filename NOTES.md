@@ -1,7 +1,7 @@
 # Notes
 
 ## Open questions
-1. May a sitting that's under way be switched to another tool once its job has ended? It may not. Its second part would be a new sitting, which could be moved to any day, and rule 17 allows none. The ticket doesn't name that rule, so the rule is kept: there's no button, and she can still finish early and book the other tool.
+None.
 
 ## Rules that always hold
 The air and the compressor:
@@ -66,6 +66,7 @@ Bench time:
 Switching tools:
 - Only its own person switches a booking, while it's under way and doesn't end at the next mark. It then ends at the next mark after the switch is saved, and a second booking has the rest of its time, with the new tool and the same specimen and job. Nobody gets a notice.
 - The new tool has to be another one that's in service, and has to be free and have air for all of that time. Otherwise the switch is refused, with the reason that a new booking would get.
+- A sitting can't be switched once its job has ended. Its person can still finish early and book the other tool.
 - A switch books no more time. So it's allowed outside new opening hours, and in a job that's over its time.
 - If the booking's tool or times have changed since the page showed them, that's the reason given, even if it's also about to end.
 - The second booking is an ordinary one. Until it begins it's cancelled like any other, as when its job is ended or its tool is taken out of service, and the first doesn't get its time back.
